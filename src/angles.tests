@@ -1,0 +1,63 @@
+test "a declination is read as atlases print it" {
+  text = each(
+    "-5 23 28",
+    "−05° 23′ 28\u{2033}",
+    "-5:23:28",
+    "-5d23m28s",
+    "5 23 28 S",
+    "5d23m28s S",
+    "-5.3911",
+  )
+  expect Declination.read(text) == Declination { arcseconds: -19_408 }
+}
+
+test "the sign of a declination covers its minutes, even at zero degrees" {
+  expect Declination.read("-00 49") == Declination { arcseconds: -2940 }
+}
+
+test "a final s after minutes is for seconds, and not for south" {
+  expect Declination.read("41d16m09s") == Declination { arcseconds: 148_569 }
+}
+
+test "what isn't a declination is refused" {
+  text =
+    each("", "-", "90 00 01", "5 60", "5.5 30", "1 2 3 4", "5h35m", "-5 S", "5 W", "1e1", "30'")
+  expect Declination.read(text) is none
+}
+
+test "a right ascension is read in hours or in degrees" {
+  text = each("5 35 17", "05h 35m 17.3s", "5:35:17", "5 35.28", "5.588h", "83.82°", "83.82d")
+  expect RightAscension.read(text) == RightAscension { seconds: 20_117 }
+}
+
+test "a right ascension that's out of range or has no unit is refused" {
+  expect RightAscension.read(each("10.68", "5", "24 00", "360d", "-1 30", "")) is none
+}
+
+expect RightAscension.read("23 59 59.9") == RightAscension { seconds: 0 }
+
+test "a site's angles are read with a sign or a side" {
+  expect Latitude.read(each("33.5 S", "33.5s", "-33 30")) == Latitude { arcseconds: -120_600 }
+  expect Longitude.read(each("105.25 W", "-105 15")) == Longitude { arcseconds: -378_900 }
+  expect Longitude.read(each("13.5e", "+13.5")) == Longitude { arcseconds: 48_600 }
+}
+
+test "a longitude has to say which side it's on" {
+  expect Longitude.read(each("105.25", "181 E", "10 N", "-10 W")) is none
+}
+
+test "each angle reads back as it's printed" (
+  latitude: Latitude,
+  longitude: Longitude,
+  right_ascension: RightAscension,
+  declination: Declination,
+) {
+  expect Latitude.read("{latitude}") == latitude
+  expect Longitude.read("{longitude}") == longitude
+  expect RightAscension.read("{right_ascension}") == right_ascension
+  expect Declination.read("{declination}") == declination
+}
+
+test "no text makes a reader panic" (text: Text) {
+  _ = (Latitude.read(text), Longitude.read(text), RightAscension.read(text), Declination.read(text))
+}
