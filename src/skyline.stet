@@ -1,0 +1,102 @@
+// The trees and roofs around one telescope, written as in "all 10, oaks 60-120 35, roof W-N 25".
+import ./sky { CompassPoint, Position, full_turn, hundredths_per_degree }
+
+// All are whole degrees. North is 0 where an obstacle begins, and 360 where it ends.
+type LeftEdge = Int where 0 <= it < 360
+type RightEdge = Int where 0 < it <= 360
+type Top = Int where 0 <= it <= 90
+
+// Hides the sky up to `top`, going clockwise from one bearing to the other. The name may be empty.
+pub data Obstacle { name: Text, from: LeftEdge, to: RightEdge, top: Top } where from != to
+
+pub data Skyline { obstacles: List<Obstacle> }
+
+// A position is in view if it's above the horizon, and above or beside every obstacle.
+pub spec fn is_in_view(skyline: Skyline, position: Position) -> Bool {
+  position.height > 0 and every obstacle in skyline.obstacles {
+    position.height > obstacle.top * 100 or is_beside(obstacle, position.bearing)
+  }
+}
+
+// An obstacle's edges are part of it.
+spec fn is_beside(obstacle: Obstacle, bearing: Int) -> Bool {
+  if obstacle.from > obstacle.to { return obstacle.to * 100 < bearing < obstacle.from * 100 }
+  if bearing == 0 { return obstacle.from != 0 and obstacle.to != 360 }
+  bearing < obstacle.from * 100 or bearing > obstacle.to * 100
+}
+
+fn Obstacle.hides(self, position: Position) -> Bool {
+  claim result == (position.height <= @top * 100 and not is_beside(self, position.bearing))
+
+  width = (if @from < @to { @to } else { @to + 360 }) - @from
+  past_left_edge = (position.bearing - @from * hundredths_per_degree).floor_mod(full_turn)
+  past_left_edge <= width * hundredths_per_degree
+    and position.height <= @top * hundredths_per_degree
+}
+
+pub fn Skyline.is_cleared_by(self, position: Position) -> Bool {
+  claim result == is_in_view(self, position)
+
+  position.height > 0 and not @obstacles.any(obstacle => obstacle.hides(position))
+}
+
+// Returns the tallest of the obstacles that hide this position.
+pub fn Skyline.obstacle_at(self, position: Position) -> Obstacle? {
+  @obstacles.filter(obstacle => obstacle.hides(position)).max_by(obstacle => obstacle.top)
+}
+
+pub data BadObstacle { text: Text }
+
+pub fn Skyline.parse(text: Str) -> Skyline {
+  var obstacles = List<Obstacle>()
+  for part in text.split(',') {
+    if part.is_blank() { continue }
+    obstacles.push(read_obstacle(part) else fail BadObstacle { text: part.trim() })
+  }
+
+  Skyline { obstacles }
+}
+
+// Reads "NAME FROM-TO HEIGHT". A name can't hold a second span, which would be a forgotten comma.
+fn read_obstacle(text: Str) -> Obstacle? {
+  var words = text.words().list()
+  top = try Top.of(try (try words.pop()).trim_suffix("°").parse_digits(10))
+  (from, to) = try read_span(try words.pop())
+  if words.any(word => read_span(word) is not none) { return none }
+  Obstacle { name: words.join(" "), from, to, top }
+}
+
+fn read_span(text: Str) -> (LeftEdge, RightEdge)? {
+  if text.equals_no_case_ascii("all") { return (0, 360) }
+
+  (left, some(right)) = text.cut('-') else return none
+  (from, to) = (try read_bearing(left), try read_bearing(right))
+  if from == to or (from, to) == (360, 0) { return none }
+  (try LeftEdge.of(from % 360), try RightEdge.of(if to == 0 { 360 } else { to }))
+}
+
+fn read_bearing(text: Str) -> Int? {
+  for point in CompassPoint.all {
+    if text.equals_no_case_ascii(point.label) { return point.degrees() }
+  }
+
+  degrees = try text.trim_suffix("°").parse_digits(10)
+  if degrees <= 360 { degrees } else { none }
+}
+
+fn Obstacle.text(self) -> Text {
+  span = if @from == 0 and @to == 360 { "all" } else { "{@from}-{@to}" }
+  if @name.is_empty() { "{span} {@top}" } else { "{@name} {span} {@top}" }
+}
+
+pub Skyline is Shown {
+  fn text(self) -> Text { @obstacles.map(obstacle => obstacle.text()).join(", ") }
+}
+
+pub Skyline is FromText {
+  misfit = "must be a skyline, such as all 10, oaks 60-120 35"
+
+  fn read(text: Str) -> Skyline? {
+    Skyline.parse(text) catch _ { return none }
+  }
+}
