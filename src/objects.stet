@@ -1,6 +1,8 @@
 // The things that there are to show.
 import json { Json }
 import ./angles { Declination, RightAscension }
+import ./site { Night }
+import ./sky { Position }
 
 pub type Name = Text where not it.is_blank(), "can't be blank"
 
@@ -25,6 +27,10 @@ pub data SkyObject is Json {
   declination: Declination,
   // Something for the volunteer, such as an eyepiece or a fact to tell visitors.
   note: Text = "",
+}
+
+pub fn SkyObject.position(self, night: Night, minute: Int) -> Position {
+  night.observer.locate(@right_ascension, @declination, night.moment(minute))
 }
 
 // Catalogs differ by a few arcminutes about the middle of a large object.
