@@ -1,0 +1,197 @@
+// A plan, together with the time of each slot and what's wrong with it. The screen and the cards
+// are drawn from this alone, and the only way to get one is to work it out from a whole plan.
+import ./bookings { Booking, is_timetable, never_overlap, stays_in_view, timetable }
+import ./objects { Kind }
+import ./plan { Plan }
+import ./site { Night }
+import ./sky
+import ./skyline { Skyline }
+
+pub data Verdict {
+  // The first minute when the object is behind the skyline.
+  hidden_at: Int?,
+  // The other lanes that show the same object during any of this slot.
+  clashing_lanes: List<Size>,
+  is_too_bright: Bool,
+  repeats_kind: Bool,
+  runs_late: Bool,
+}
+
+// `bookings` and `verdicts` each have a list for each telescope, with an item for each slot.
+pub type Schedule {
+  pub readonly plan: Plan,
+  pub readonly night: Night,
+  pub readonly bookings: List<List<Booking>>,
+  pub readonly verdicts: List<List<Verdict>>,
+}
+  // **Never stale.** The night and the times are those of this plan.
+  claim @night == Night.at(@plan.site)
+  claim @bookings.size == @plan.telescopes.size and @verdicts.size == @bookings.size
+  claim every lane in 0..@bookings.size {
+    is_timetable(@bookings[lane], @plan.telescopes[lane].slots, @plan)
+  }
+
+  // **No overlap.** Slots in one lane never overlap.
+  claim every lane in 0..@bookings.size { never_overlap(@bookings[lane]) }
+
+  claim every lane in 0..@bookings.size {
+    are_right(@verdicts[lane], @bookings, lane, @plan.telescopes[lane].skyline, @night)
+  }
+
+spec fn are_right(
+  verdicts: [Verdict],
+  lanes: [List<Booking>],
+  lane: Int,
+  skyline: Skyline,
+  night: Night,
+) -> Bool {
+  verdicts.size == lanes[lane].size and every row in 0..verdicts.size {
+    is_right(verdicts[row], lanes[lane][row], lanes, lane, skyline, night)
+  }
+}
+
+spec fn is_right(
+  verdict: Verdict,
+  booking: Booking,
+  lanes: [List<Booking>],
+  lane: Int,
+  skyline: Skyline,
+  night: Night,
+) -> Bool {
+  (booking.object is not none and verdict.hidden_at is none)
+      == stays_in_view(booking, skyline, night)
+    and every other in 0..lanes.size {
+      verdict.clashing_lanes.has(other) == (other != lane and clashes_in(booking, lanes[other]))
+    }
+}
+
+spec fn clashes_in(booking: Booking, lane: [Booking]) -> Bool {
+  any other in lane { booking.clashes_with(other) }
+}
+
+pub fn Schedule.of(take plan: Plan) -> Schedule {
+  claim result.plan == old plan
+
+  night = Night.at(plan.site)
+  var lanes = List<List<Booking>>()
+  for done, telescope in plan.telescopes {
+    invariant lanes.size == done
+    invariant every lane in 0..done {
+      is_timetable(lanes[lane], plan.telescopes[lane].slots, plan) and never_overlap(lanes[lane])
+    }
+
+    lanes.push(timetable(telescope.slots, plan))
+  }
+
+  var verdicts = List<List<Verdict>>()
+  for done, telescope in plan.telescopes {
+    invariant verdicts.size == done
+    invariant every lane in 0..done {
+      are_right(verdicts[lane], lanes, lane, plan.telescopes[lane].skyline, night)
+    }
+
+    verdicts.push(judge_lane(lanes, done, telescope.skyline, night))
+  }
+
+  Schedule { plan, night, bookings: lanes, verdicts }
+}
+
+fn judge_lane(lanes: [List<Booking>], lane: Size, skyline: Skyline, night: Night) -> List<Verdict> {
+  require lane < lanes.size
+
+  claim are_right(result, lanes, lane, skyline, night)
+
+  var verdicts = List<Verdict>(), last_kind: Kind? = none
+  for done, booking in lanes[lane] {
+    invariant verdicts.size == done
+    invariant every row in 0..done {
+      is_right(verdicts[row], lanes[lane][row], lanes, lane, skyline, night)
+    }
+
+    verdicts.push(judge(booking, last_kind, lanes, lane, skyline, night))
+    last_kind = booking.object?.kind else last_kind  // A break doesn't count as variety.
+  }
+
+  verdicts
+}
+
+// `last_kind` is the kind of the object that this lane shows before this one.
+fn judge(
+  booking: Booking,
+  last_kind: Kind?,
+  lanes: [List<Booking>],
+  lane: Size,
+  skyline: Skyline,
+  night: Night,
+) -> Verdict {
+  claim is_right(result, booking, lanes, lane, skyline, night)
+
+  Verdict {
+    hidden_at: booking.first_hidden_minute(skyline, night),
+    clashing_lanes: clashing_lanes(booking, lanes, lane),
+    is_too_bright: is_too_bright(booking, night),
+    repeats_kind: last_kind is not none and booking.object?.kind == last_kind,
+    runs_late: booking.end > night.length,
+  }
+}
+
+fn clashing_lanes(booking: Booking, lanes: [List<Booking>], lane: Size) -> List<Size> {
+  claim every other in 0..lanes.size {
+    result.has(other) == (other != lane and clashes_in(booking, lanes[other]))
+  }
+
+  var found = List<Size>()
+  for done, others in lanes {
+    invariant every other in found { other < done }
+    invariant every other in 0..done {
+      found.has(other) == (other != lane and clashes_in(booking, lanes[other]))
+    }
+
+    if done != lane and others.any(other => booking.clashes_with(other)) { found.push(done) }
+  }
+
+  found
+}
+
+fn is_too_bright(booking: Booking, night: Night) -> Bool {
+  object = booking.object else return false
+  for minute in booking.start..=booking.end {
+    sun = night.observer.locate_sun(night.moment(minute))
+    if sun.height >= object.kind.highest_sun * sky.hundredths_per_degree { return true }
+  }
+
+  false
+}
+
+// **Approval.** An object is approved exactly when it clears this telescope's skyline at every
+// minute of its slot.
+pub fn Schedule.is_approved(self, lane: Size, row: Size) -> Bool {
+  require lane < @bookings.size, row < @bookings[lane].size
+
+  claim result == stays_in_view(@bookings[lane][row], @plan.telescopes[lane].skyline, @night)
+
+  @bookings[lane][row].object is not none and @verdicts[lane][row].hidden_at is none
+}
+
+// **Clashes.** If there's a minute when two telescopes point at the same place, both are flagged.
+pub proof fn shared_minute_is_flagged(
+  schedule: Schedule,
+  a: Size,
+  a_row: Size,
+  b: Size,
+  b_row: Size,
+  minute: Int,
+) {
+  require a < schedule.bookings.size, a_row < schedule.bookings[a].size
+  require b < schedule.bookings.size, b_row < schedule.bookings[b].size, a != b
+  require schedule.bookings[a][a_row].start <= minute < schedule.bookings[a][a_row].end
+  require schedule.bookings[b][b_row].start <= minute < schedule.bookings[b][b_row].end
+
+  claim if schedule.bookings[a][a_row].object is some(mine)
+      and schedule.bookings[b][b_row].object is some(theirs)
+      and mine.right_ascension == theirs.right_ascension
+      and mine.declination == theirs.declination {
+    schedule.verdicts[a][a_row].clashing_lanes.has(b)
+      and schedule.verdicts[b][b_row].clashing_lanes.has(a)
+  }
+}

@@ -1,0 +1,56 @@
+import ./samples { hilltop, hilltop_json_with }
+
+fn hilltop_with(before: Str, after: Str) -> Schedule {
+  Schedule.of(Plan.from_json(hilltop_json_with(before, after)))
+}
+
+// Returns the lane and row of each slot whose verdict passes the test.
+fn Schedule.places(self, is_wanted: fn(Verdict) -> Bool) -> List<(Int, Int)> {
+  var found = List<(Int, Int)>()
+  for lane, verdicts in @verdicts {
+    for row, verdict in verdicts {
+      if is_wanted(verdict) { found.push((lane, row)) }
+    }
+  }
+
+  found
+}
+
+test "each telescope is judged by its own skyline" {
+  // The Orion Nebula starts behind the oaks, and M15 ends behind the library.
+  schedule = Schedule.of(hilltop())
+  expect schedule.places(verdict => verdict.hidden_at is not none) == [(0, 1), (0, 5)]
+  expect not schedule.is_approved(0, 1) and schedule.is_approved(2, 4)
+}
+
+test "a break isn't approved" { expect not Schedule.of(hilltop()).is_approved(1, 3) }
+
+test "both sides of a clash are flagged, each with the other's lane" {
+  schedule = Schedule.of(hilltop())
+  expect schedule.places(verdict => not verdict.clashing_lanes.is_empty()) == [(0, 2), (1, 2)]
+  expect schedule.verdicts[0][2].clashing_lanes == [1]
+  expect schedule.verdicts[1][2].clashing_lanes == [0]
+}
+
+test "one object under two names still clashes" {
+  schedule =
+    hilltop_with(`"2 03 54", "declination": "+42 19 47"`, `"0 36 01", "declination": "1 15"`)
+  expect schedule.verdicts[0][0].clashing_lanes == [2]
+}
+
+test "two of a kind in a row are noticed, even across a break" {
+  expect Schedule.of(hilltop()).places(verdict => verdict.repeats_kind) == [(0, 4)]
+  expect hilltop_with(`"object": "Castor"`, `"object": "M81"`).verdicts[1][4].repeats_kind
+}
+
+test "in twilight a planet shows well, and a nebula doesn't" {
+  expect Schedule.of(hilltop()).places(verdict => verdict.is_too_bright) == []
+  expect hilltop_with("18:15", "17:15").places(verdict => verdict.is_too_bright)
+    == [(0, 1), (1, 0), (1, 1), (2, 0)]
+}
+
+test "a slot runs late if it ends after closing" {
+  expect Schedule.of(hilltop()).places(verdict => verdict.runs_late) == []
+  expect hilltop_with("20:45", "20:44").places(verdict => verdict.runs_late)
+    == [(0, 5), (1, 5), (2, 4)]
+}
