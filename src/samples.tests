@@ -1,5 +1,6 @@
 // Plans for tests to start from.
 import ./plan { Plan }
+import ./schedule { Schedule }
 
 pub const hilltop_json: [u8] = embed "../examples/hilltop.json"
 
@@ -13,4 +14,8 @@ pub fn hilltop_json_with(before: Str, after: Str) -> List<u8> {
   require hilltop_json.contains(before)
 
   hilltop_json.replace(before, after)
+}
+
+pub fn schedule_with(before: Str, after: Str) -> Schedule {
+  Schedule.of(Plan.from_json(hilltop_json_with(before, after)))
 }

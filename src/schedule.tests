@@ -1,8 +1,4 @@
-import ./samples { hilltop, hilltop_json_with }
-
-fn hilltop_with(before: Str, after: Str) -> Schedule {
-  Schedule.of(Plan.from_json(hilltop_json_with(before, after)))
-}
+import ./samples { hilltop, schedule_with }
 
 // Returns the lane and row of each slot whose verdict passes the test.
 fn Schedule.places(self, is_wanted: fn(Verdict) -> Bool) -> List<(Int, Int)> {
@@ -34,23 +30,23 @@ test "both sides of a clash are flagged, each with the other's lane" {
 
 test "one object under two names still clashes" {
   schedule =
-    hilltop_with(`"2 03 54", "declination": "+42 19 47"`, `"0 36 01", "declination": "1 15"`)
+    schedule_with(`"2 03 54", "declination": "+42 19 47"`, `"0 36 01", "declination": "1 15"`)
   expect schedule.verdicts[0][0].clashing_lanes == [2]
 }
 
 test "two of a kind in a row are noticed, even across a break" {
   expect Schedule.of(hilltop()).places(verdict => verdict.repeats_kind) == [(0, 4)]
-  expect hilltop_with(`"object": "Castor"`, `"object": "M81"`).verdicts[1][4].repeats_kind
+  expect schedule_with(`"object": "Castor"`, `"object": "M81"`).verdicts[1][4].repeats_kind
 }
 
 test "in twilight a planet shows well, and a nebula doesn't" {
   expect Schedule.of(hilltop()).places(verdict => verdict.is_too_bright) == []
-  expect hilltop_with("18:15", "17:15").places(verdict => verdict.is_too_bright)
+  expect schedule_with("18:15", "17:15").places(verdict => verdict.is_too_bright)
     == [(0, 1), (1, 0), (1, 1), (2, 0)]
 }
 
 test "a slot runs late if it ends after closing" {
   expect Schedule.of(hilltop()).places(verdict => verdict.runs_late) == []
-  expect hilltop_with("20:45", "20:44").places(verdict => verdict.runs_late)
+  expect schedule_with("20:45", "20:44").places(verdict => verdict.runs_late)
     == [(0, 5), (1, 5), (2, 4)]
 }

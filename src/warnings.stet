@@ -1,0 +1,106 @@
+// Puts a slot's verdict into words, which the screen and the cards share.
+import ./objects { SkyObject }
+import ./schedule { Schedule }
+import ./site { Night }
+import ./sky
+import ./skyline { Skyline }
+
+// The most serious comes first.
+pub table Concern | mark: Str | title: Str {
+  hidden          | "✗"       | "NOT APPROVED"
+  clash           | "!"       | "CLASH"
+  bright          | "*"       | "Too bright"
+  late            | ">"       | "Runs late"
+  sameness        | "="       | "No variety"
+}
+
+pub data Warning { concern: Concern, detail: Text }
+
+pub Warning is Shown {
+  fn text(self) -> Text { "{@concern.title}: {@detail}" }
+}
+
+// Returns what's wrong with a slot, the most serious first.
+pub fn concerns(schedule: Schedule, lane: Size, row: Size) -> List<Concern> {
+  require lane < schedule.bookings.size, row < schedule.bookings[lane].size
+
+  claim result.has(:hidden)
+    == (schedule.bookings[lane][row].object is not none and not schedule.is_approved(lane, row))
+  claim result.has(:clash) == (schedule.verdicts[lane][row].clashing_lanes.size > 0)
+
+  verdict = schedule.verdicts[lane][row]
+  is_break = schedule.bookings[lane][row].object is none
+  var found = List<Concern>()
+  if not is_break and not schedule.is_approved(lane, row) { found.push(:hidden) }
+  if not verdict.clashing_lanes.is_empty() { found.push(:clash) }
+  if verdict.is_too_bright { found.push(:bright) }
+  if verdict.runs_late { found.push(:late) }
+  if verdict.repeats_kind { found.push(:sameness) }
+  found
+}
+
+pub fn for_slot(schedule: Schedule, lane: Size, row: Size) -> List<Warning> {
+  concerns(schedule, lane, row)
+    .map(concern => Warning { concern, detail: detail(concern, schedule, lane, row) })
+}
+
+fn detail(concern: Concern, schedule: Schedule, lane: Size, row: Size) -> Text {
+  (booking, verdict) = (schedule.bookings[lane][row], schedule.verdicts[lane][row])
+  (night, telescopes) = (schedule.night, schedule.plan.telescopes)
+  match concern {
+    :hidden => {
+      object = booking.object else panic("a break can't be hidden")
+      minute = verdict.hidden_at else panic("a hidden object has a first hidden minute")
+      how_hidden(object, telescopes[lane].skyline, night, minute, minute == booking.start)
+    }
+    :clash => {
+      others = verdict.clashing_lanes.map(other => "{telescopes[other].name}")
+      "also showing on {others.join(" and ")}"
+    }
+    :bright => "it needs a darker sky"
+    :late => "the party closes at {night.clock(night.length)}"
+    :sameness => "it's the same kind of object as the last one"
+  }
+}
+
+fn how_hidden(
+  object: SkyObject,
+  skyline: Skyline,
+  night: Night,
+  minute: Int,
+  is_at_start: Bool,
+) -> Text {
+  position = object.position(night, minute)
+  clock = night.clock(minute)
+  if position.height > 0 {
+    obstacle = skyline.obstacle_at(position) else panic("only an obstacle hides what has risen")
+    name = if obstacle.name.is_empty() { "skyline" } else { obstacle.name.trim_prefix("the ") }
+    return "{if is_at_start { "it's" } else { "it goes" }} behind the {name} at {clock}"
+  }
+
+  if not is_at_start { return "it sets at {clock}" }
+  if (night.observer.latitude.degrees() - object.declination.degrees()).abs() >= 90.0 {
+    return "it never rises at this site"
+  }
+
+  is_in_east = position.bearing < sky.full_turn / 2
+  if is_in_east { "it won't have risen by {clock}" } else { "it will have set by {clock}" }
+}
+
+// Says when an object clears this skyline while the party is open, as in "18:15-19:05,
+// 20:10-20:45".
+pub fn times_in_view(object: SkyObject, skyline: Skyline, night: Night) -> Text {
+  var spans = List<(Int, Int)>()
+  for minute in 0..=night.length {
+    if not skyline.is_cleared_by(object.position(night, minute)) { continue }
+
+    if spans.last() is some((_, last)) and last == minute - 1 {
+      spans[spans.size - 1].1 = minute
+    } else {
+      spans.push((minute, minute))
+    }
+  }
+
+  if spans.is_empty() { return "never" }
+  spans.map(((first, last)) => "{night.clock(first)}-{night.clock(last)}").join(", ")
+}
