@@ -11,6 +11,9 @@ pub type Minutes = Int where 1 <= it <= 1440
 // A slot with no object is a break.
 pub data Slot is Json { object: Name? = none, minutes: Minutes }
 
+// A slot's lane and its row in that lane.
+pub data Place { lane: Size, row: Size }
+
 pub data Telescope is Json {
   name: Name,
   volunteer: Text = "",
@@ -54,4 +57,46 @@ pub fn Plan.object_in(self, slot: Slot) -> SkyObject? {
   claim if is_known(slot, @objects) { (result is none) == (slot.object is none) }
 
   @objects.first_where(object => slot.object == object.name)
+}
+
+pub fn Plan.slot_at(self, place: Place) -> Slot? {
+  (try @telescopes.get(place.lane)).slots.get(place.row)
+}
+
+// How many slots like this one there are, in all the lanes.
+pub spec fn copies(telescopes: [Telescope], slot: Slot) -> Int {
+  telescopes.sum(telescope => telescope.slots.count(each => each == slot))
+}
+
+pub fn Plan.insert_slot(edit self, place: Place, take slot: Slot) {
+  require place.lane < @telescopes.size, place.row <= @telescopes[place.lane].slots.size
+  require is_known(slot, @objects)
+
+  @telescopes[place.lane].slots.insert(place.row, slot)
+}
+
+pub fn Plan.remove_slot(edit self, place: Place) {
+  require place.lane < @telescopes.size, place.row < @telescopes[place.lane].slots.size
+
+  _ = @telescopes[place.lane].slots.remove(place.row)
+}
+
+pub fn Plan.resize_slot(edit self, place: Place, minutes: Minutes) {
+  require place.lane < @telescopes.size, place.row < @telescopes[place.lane].slots.size
+
+  @telescopes[place.lane].slots[place.row].minutes = minutes
+}
+
+// `to` is where the slot ends up, in its own lane or another.
+pub fn Plan.move_slot(edit self, from: Place, to: Place) {
+  require from.lane < @telescopes.size, from.row < @telescopes[from.lane].slots.size
+  require to.lane < @telescopes.size
+  require to.row < @telescopes[to.lane].slots.size + (if to.lane == from.lane { 0 } else { 1 })
+
+  // **Nothing lost.** The slot arrives as it was, and no slot is lost, repeated or resized.
+  claim @slot_at(to) == (old self).slot_at(from)
+  claim every slot: Slot { copies(@telescopes, slot) == copies(old @telescopes, slot) }
+
+  moved = @telescopes[from.lane].slots.remove(from.row)
+  @telescopes[to.lane].slots.insert(to.row, moved)
 }

@@ -1,0 +1,119 @@
+// The plan that's being edited, with a cursor and a history. Every change goes through `commit`,
+// which works out the whole schedule again.
+import ./objects { Name }
+import ./plan { Minutes, Place, Plan, Slot }
+import ./schedule { Schedule }
+
+pub table Direction | lanes: Int | rows: Int {
+  up                | 0          | -1
+  down              | 0          | 1
+  left              | -1         | 0
+  right             | 1          | 0
+}
+
+const usual_minutes = 15
+
+type Version { plan: Frozen<Plan>, cursor: Place }
+
+// The cursor is on a slot, or at the top of a lane that has none.
+pub type Planner {
+  pub readonly schedule: Frozen<Schedule>,
+  pub readonly cursor: Place = Place { lane: 0, row: 0 },
+  past: List<Version> = [],
+  future: List<Version> = [],
+}
+
+pub fn Planner.new(take plan: Plan) -> Planner {
+  Planner { schedule: Frozen.of(Schedule.of(plan)) }
+}
+
+pub fn Planner.plan(self) -> read Plan { @schedule.plan }
+
+pub fn Planner.selected_slot(self) -> Slot? { @plan().slot_at(@cursor) }
+
+// Returns the place nearest to this one that the cursor can be at.
+fn nearest_place(plan: Plan, lane: Int, row: Int) -> Place {
+  if plan.telescopes.is_empty() { return Place { lane: 0, row: 0 } }
+
+  nearest_lane = lane.clamp(0, plan.telescopes.size - 1)
+  last_row = max(plan.telescopes[nearest_lane].slots.size - 1, 0)
+  Place { lane: nearest_lane, row: row.clamp(0, last_row) }
+}
+
+pub fn Planner.move_cursor(edit self, direction: Direction) {
+  @cursor = nearest_place(@plan(), @cursor.lane + direction.lanes, @cursor.row + direction.rows)
+}
+
+// Makes this the plan, as one step that can be undone.
+pub fn Planner.commit(edit self, take changed: Plan, cursor: Place) {
+  claim @schedule.plan == old changed
+
+  if changed == @plan() { return }
+
+  @past.push(@version())
+  @future.clear()
+  @show(changed, cursor)
+}
+
+fn Planner.version(self) -> Version { Version { plan: Frozen.of(copy @plan()), cursor: @cursor } }
+
+fn Planner.show(edit self, take plan: Plan, cursor: Place) {
+  @cursor = nearest_place(plan, cursor.lane, cursor.row)
+  @schedule = Frozen.of(Schedule.of(plan))
+}
+
+pub fn Planner.undo(edit self) {
+  previous = @past.pop() else return
+  @future.push(@version())
+  @show(previous.plan, previous.cursor)
+}
+
+pub fn Planner.redo(edit self) {
+  next = @future.pop() else return
+  @past.push(@version())
+  @show(next.plan, next.cursor)
+}
+
+// Carries the selected slot one step, and the cursor with it. At an edge it stays where it is.
+pub fn Planner.move_slot(edit self, direction: Direction) {
+  if @selected_slot() is none { return }
+
+  lane = Size.of(@cursor.lane + direction.lanes) else return
+  row = Size.of(@cursor.row + direction.rows) else return
+  count = (@plan().telescopes.get(lane) else return).slots.size
+  if lane == @cursor.lane and row >= count { return }
+
+  to = Place { lane, row: min(row, count) }
+  var changed = copy @plan()
+  changed.move_slot(@cursor, to)
+  @commit(changed, to)
+}
+
+// A slot can't be shorter than a minute or longer than a day, so past those this does nothing.
+pub fn Planner.lengthen_slot(edit self, minutes: Int) {
+  slot = @selected_slot() else return
+  var changed = copy @plan()
+  changed.resize_slot(@cursor, Minutes.of(slot.minutes + minutes) else return)
+  @commit(changed, @cursor)
+}
+
+pub fn Planner.remove_slot(edit self) {
+  if @selected_slot() is none { return }
+
+  var changed = copy @plan()
+  changed.remove_slot(@cursor)
+  @commit(changed, @cursor)
+}
+
+// Adds an object or a break after the selected slot, and makes it as long as that one.
+pub fn Planner.add_slot(edit self, take object: Name?) {
+  if @plan().telescopes.is_empty() { return }
+
+  selected = @selected_slot()
+  place = Place { lane: @cursor.lane, row: if selected is none { 0 } else { @cursor.row + 1 } }
+  var changed = copy @plan()
+
+  // allow(slow-guard): working out the schedule again costs far more.
+  changed.insert_slot(place, Slot { object, minutes: selected?.minutes else usual_minutes })
+  @commit(changed, place)
+}
