@@ -6,11 +6,10 @@ import io
 import screen_io { ScreenIo }
 import terminal
 import extra/term_ui as ui
-import ./app { App }
 import ./cards
 import ./plan { Plan }
 import ./schedule { Schedule }
-import ./view
+import ./view { App }
 
 // Plans a star party, which is kept in FILE.
 data Options {
@@ -52,7 +51,11 @@ fn main() -> u8 {
   options = cli.read<Options>("lineup") catch e { return cli.report(e) }
   if options.cards { return print_cards(options.file.path()) }
 
-  var app = App.new()
+  saved = Plan.from_json(io.read(options.file.path())) catch e {
+    return io.report(1, "lineup: can't read the plan: {e}")
+  }
+
+  var app = App.new(saved)
   ending = run_on_screen(edit app) catch e {
     return io.report(1, "lineup: can't use the terminal: {e}")
   }

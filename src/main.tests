@@ -4,8 +4,14 @@ import system { FakeDisk, FakeEnv, FakeLog, FakeStdin, FakeStdout }
 import unix { FakeTerminal }
 import ./samples { hilltop_json }
 
+fn disk_with_plan() -> FakeDisk {
+  var disk = FakeDisk.new()
+  disk.files["plan.json"] = copy hilltop_json
+  disk
+}
+
 with Env = FakeEnv { vars: Map(), arguments: ["plan.json"] },
-  Fs, Disk = FakeDisk.new(),
+  Fs, Disk = disk_with_plan(),
   Log = FakeLog.new(),
   Signals = FakeSignals.new(),
   Stdin = FakeStdin { input: [], stays_open: true },
@@ -18,7 +24,7 @@ test "q quits, and the terminal is put back" {
   Stdin.after(1s, "+")
   Stdin.after(2s, "q")
   expect main() == 0 and Terminal.mode is :normal
-  expect Stdout.out.contains("Count")
+  expect Stdout.out.contains("Hilltop Park")
 }
 
 test "Ctrl-C isn't a success" {
@@ -41,12 +47,12 @@ test "it says so if there's no terminal" {
 
 test "--cards prints the cards, and needs no terminal" {
   Terminal.attached = false
-  Fs.files["plan.json"] = copy hilltop_json
   Env.arguments.push("--cards")
   expect main() == 0 and Stdout.out.starts_with("10-inch Dob · Maya\n")
 }
 
 test "--cards says so if there's no plan" {
+  Fs.files.clear()
   Env.arguments.push("--cards")
   expect main() == 1 and Log.lines.any(line => line.contains("no such file"))
 }

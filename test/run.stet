@@ -2,10 +2,13 @@
 //
 // Keep this to starting, a key or two and quitting. Test whole screens with a ui.Session.
 import exec
+import io
 import net
 import settings
 import tasks
 import extra/tui
+
+const sample: [u8] = embed "../examples/hilltop.json"
 
 // Plays the program's output on `screen`, which is a terminal emulator, until that shows `text`.
 fn wait_for(terminal: net.Conn, edit screen: tui.Pane, text: Str) {
@@ -16,6 +19,7 @@ fn wait_for(terminal: net.Conn, edit screen: tui.Pane, text: Str) {
 }
 
 fn main() {
+  io.save("plan.json", sample)
   program = settings.program("PROGRAM") else panic("PROGRAM isn't set")
   options = exec.Start {
     input: :terminal,
@@ -28,9 +32,9 @@ fn main() {
   :started(child) = exec.start("{program} plan.json", options) else panic("it didn't start")
   terminal = Exec.stream(child, :input) else panic("it has no terminal")
   var screen = tui.Pane.new(80, 24, 0)
-  wait_for(terminal, edit screen, "Count: 0")
+  wait_for(terminal, edit screen, "14/16 approved")
   terminal.add("+".bytes)
-  wait_for(terminal, edit screen, "Count: 1")
+  wait_for(terminal, edit screen, "ends 5m late")
   terminal.add("q".bytes)
 
   // Read to the end, since it can't end while the terminal's buffer is full.

@@ -1,0 +1,117 @@
+// The main screen: the lanes, and below them all about the selected slot.
+import extra/term_ui as ui
+import extra/tui { Run }
+import ./cards
+import ./lanes
+import ./plan { Place }
+import ./planner { Direction, Planner }
+import ./schedule { Schedule }
+import ./styles
+import ./warnings
+
+// The details keep this height unless they need more, so that the screen doesn't jump.
+const detail_rows = 4
+
+pub fn show(planner: Planner) {
+  header(planner.schedule)
+  ui.canvas((edit frame) => lanes.draw(edit frame, planner.schedule, planner.cursor))
+  if planner.selected_slot() is not none { details(planner.schedule, planner.cursor) }
+}
+
+fn header(schedule: Schedule) {
+  ui.row(gap: 1, () => {
+    ui.styled_text(
+      [
+        Run { text: " {schedule.plan.site.name}", style: styles.strong },
+        Run { text: " · {schedule.night.heading()}" },
+      ],
+      wraps: false,
+      width: :fill,
+    )
+
+    ui.styled_text(tally(schedule), wraps: false, width: :fit)
+  })
+}
+
+// Counts every lane, so a fault that's scrolled out of sight still shows.
+fn tally(schedule: Schedule) -> List<Run> {
+  var objects = 0, approved = 0, clashing = 0
+  for lane, bookings in schedule.bookings {
+    for row, booking in bookings {
+      if booking.object is not none { objects += 1 }
+      if schedule.is_approved(lane, row) { approved += 1 }
+      if not schedule.verdicts[lane][row].clashing_lanes.is_empty() { clashing += 1 }
+    }
+  }
+
+  style = if approved == objects { styles.good } else { styles.bad }
+  var runs: List<Run> = [Run { text: "{approved}/{objects} approved ", style }]
+  if clashing > 0 {
+    runs.push(Run { text: "{clashing} clashing ", style: styles.of_concern(:clash) })
+  }
+
+  runs
+}
+
+fn details(schedule: Schedule, place: Place) {
+  (booking, night) = (schedule.bookings[place.lane][place.row], schedule.night)
+  times =
+    "{night.clock(booking.start)}-{night.clock(booking.end)} ({booking.end - booking.start} min)"
+  var rows = List<Run>()
+  if booking.object is some(object) {
+    skyline = schedule.plan.telescopes[place.lane].skyline
+    in_view = warnings.times_in_view(object, skyline, night)
+    first = cards.pointing(object.position(night, booking.start))
+    last = cards.pointing(object.position(night, booking.end))
+    rows.push(Run { text: "{object.name} · {object.kind.name} · {times}", style: styles.strong })
+    rows.push(Run { text: "{first} → {last} · in view here: {in_view}" })
+  } else {
+    rows.push(Run { text: "Break · {times}", style: styles.strong })
+  }
+
+  if schedule.is_approved(place.lane, place.row) {
+    rows.push(Run {
+      text: "✓ Approved: it clears this skyline at every minute",
+      style: styles.good,
+    })
+  }
+
+  for warning in warnings.for_slot(schedule, place.lane, place.row) {
+    rows.push(Run {
+      text: "{warning.concern.mark} {warning}",
+      style: styles.of_concern(warning.concern),
+    })
+  }
+
+  ui.column(height: :fixed(max(rows.size, detail_rows)), padding: (1, 0), () => {
+    for row in rows { ui.label(row.text, style: row.style) }
+  })
+}
+
+table MotionKeys | direction: Direction | arrow: tui.Key | letter: Char | capital: Char {
+  up             | :up                  | :up            | 'k'          | 'K'
+  down           | :down                | :down          | 'j'          | 'J'
+  left           | :left                | :left          | 'h'          | 'H'
+  right          | :right               | :right         | 'l'          | 'L'
+}
+
+pub fn handle_keys(edit planner: Planner) {
+  for keys in MotionKeys.all {
+    if ui.is_pressed(keys.arrow) or ui.is_pressed(:char(keys.letter)) {
+      planner.move_cursor(keys.direction)
+    }
+
+    if ui.is_pressed(keys.arrow, mods: :shift) or ui.is_pressed(:char(keys.capital)) {
+      planner.move_slot(keys.direction)
+    }
+  }
+
+  if ui.is_pressed(:char('+')) or ui.is_pressed(:char('=')) { planner.lengthen_slot(5) }
+  if ui.is_pressed(:char('-')) { planner.lengthen_slot(-5) }
+  if ui.is_pressed(:char('.')) { planner.lengthen_slot(1) }
+  if ui.is_pressed(:char(',')) { planner.lengthen_slot(-1) }
+  if ui.is_pressed(:char('b')) { planner.add_slot(none) }
+  if ui.is_pressed(:char('x')) or ui.is_pressed(:delete) { planner.remove_slot() }
+  if ui.is_pressed(:char('u')) { planner.undo() }
+  if ui.is_pressed(:char('r')) { planner.redo() }
+}
