@@ -8,6 +8,7 @@ import terminal
 import extra/term_ui as ui
 import ./cards
 import ./plan { Plan }
+import ./plan_file { PlanFile }
 import ./schedule { Schedule }
 import ./view { App }
 
@@ -22,17 +23,54 @@ Options is cli.Cli { file as "FILE" }
 // How long the program has to finish after a signal such as SIGTERM.
 const time_to_stop = 5s
 
+const save_interval = 250ms
+
+type State { app: App, file: PlanFile }
+
+// Editing goes on after a failure, and the save is tried again.
+fn autosave(edit state: State) {
+  current = state.app.planner.plan()
+  if not state.file.holds(current) and ui.every("save", save_interval) {
+    var problem: Text? = none
+    state.file.save(current) catch e { problem = "{e}" }
+    state.app.save_problem = problem
+  }
+}
+
 // Takes over the terminal, runs the view until it ends, and then puts the terminal back.
-fn run_on_screen(edit app: App) -> ui.Ending {
+fn run_on_screen(edit state: State) -> ui.Ending {
+  // With the mouse off, coordinates and cards can be selected and copied as usual.
+  options = ui.Options { uses_mouse: false, uses_alt: false }
   (ending, received) = terminal.full_screen(time_to_stop, screen => with ScreenIo = screen.io() {
-    ui.run(edit app, (edit draft, edit provider) => with ui.View = edit provider {
-      view.show(edit draft)
+    ui.run(edit state, options, (edit draft, edit provider) => with ui.View = edit provider {
+      view.show(edit draft.app)
+      autosave(edit draft)
     })
   })
 
   // If a signal stopped the program, it exits by that signal once main has returned.
   if received is some(signal) { Signals.exit_with_signal(signal) }
   ending
+}
+
+fn edit_plan(path: Path) -> u8 {
+  file = PlanFile.open(path) catch e { return io.report(1, "lineup: can't read the plan: {e}") }
+  saved = file.saved else return io.report(1, "lineup: there's no such plan")
+  var state = State { app: App.new(saved), file }
+  ending = run_on_screen(edit state) catch e {
+    return io.report(1, "lineup: can't use the terminal: {e}")
+  }
+
+  current = state.app.planner.plan()
+  state.file.save(current) catch e {
+    Console.print(current.to_json())
+    return io.report(1, "lineup: can't save the plan, so it's printed above: {e}")
+  }
+
+  match ending {
+    :quit => 0
+    :interrupted => 130  // as a shell reports Ctrl-C
+  }
 }
 
 fn print_cards(path: Path) -> u8 {
@@ -49,20 +87,6 @@ fn print_cards(path: Path) -> u8 {
 
 fn main() -> u8 {
   options = cli.read<Options>("lineup") catch e { return cli.report(e) }
-  if options.cards { return print_cards(options.file.path()) }
-
-  saved = Plan.from_json(io.read(options.file.path())) catch e {
-    return io.report(1, "lineup: can't read the plan: {e}")
-  }
-
-  var app = App.new(saved)
-  ending = run_on_screen(edit app) catch e {
-    return io.report(1, "lineup: can't use the terminal: {e}")
-  }
-
-  // Save the user's work however it ended, but act on what they chose only after a quit.
-  match ending {
-    :quit => 0
-    :interrupted => 130  // as a shell reports Ctrl-C
-  }
+  path = options.file.path()
+  if options.cards { print_cards(path) } else { edit_plan(path) }
 }

@@ -56,3 +56,40 @@ test "--cards says so if there's no plan" {
   Env.arguments.push("--cards")
   expect main() == 1 and Log.lines.any(line => line.contains("no such file"))
 }
+
+fn first_slot_minutes() -> Int {
+  Plan.from_json(Fs.files["plan.json"]).telescopes[0].slots[0].minutes
+}
+
+test "the last change is saved, however the program is stopped" {
+  run_as_written()
+  Stdin.after(1s, "+")
+  match each(0..3) {
+    0 => Stdin.after(1010ms, "q")
+    1 => Stdin.after(1010ms, "\x03")
+    else => Signals.after(1010ms, :hup)
+  }
+
+  _ = main()
+  expect first_slot_minutes() == 30
+}
+
+test "looking at a plan doesn't rewrite its file" {
+  run_as_written()
+  Stdin.after(1s, "jlq")
+  expect main() == 0 and Fs.files["plan.json"] == hilltop_json
+}
+
+test "a plan that can't be saved is flagged, and printed at the end" {
+  run_as_written()
+  Fs.free_bytes = 0
+  Stdin.after(1s, "+")
+  Stdin.after(2s, "q")
+  expect main() == 1 and Stdout.out.contains("NOT SAVED")
+  expect Stdout.out.contains(`"right_ascension": "00h36m00s"`) and first_slot_minutes() == 25
+}
+
+test "a damaged file is left as it is" {
+  Fs.files["plan.json"] = copy "\{oops".bytes
+  expect main() == 1 and Fs.files["plan.json"] == "\{oops".bytes
+}

@@ -1,0 +1,67 @@
+// These tests run whole copies of the program on a simulated machine, which can fail.
+import extra/tui
+import server/scenarios { HostProcess, becomes_true, read_file, start_command, wait, write_file }
+import ./main
+import ./plan { Plan }
+import ./samples { hilltop_json }
+
+fn on_a_machine(story: fn()) {
+  scenarios.run(main.main, autostart: false, () => {
+    write_file("plan.json", hilltop_json)
+    story()
+  })
+}
+
+fn screen(app: HostProcess) -> Text {
+  var pane = tui.Pane.new(80, 24, 0)
+  _ = pane.push(app.terminal_output().bytes)
+  pane.frame(0).text()
+}
+
+fn open_plan() -> HostProcess {
+  app = start_command("plan.json", has_terminal: true)
+  expect becomes_true(1s, () => screen(app).contains("Hilltop Park"))
+  app
+}
+
+fn first_slot_minutes() -> Int {
+  Plan.from_json(
+    read_file("plan.json") else panic("the file is gone")
+  ).telescopes[0].slots[0].minutes
+}
+
+test "a change survives a kill a moment later" with scenarios {
+  on_a_machine(() => {
+    app = open_plan()
+    app.type_text("+")
+    wait(1s)
+    app.signal(:kill)
+    expect first_slot_minutes() == 30
+  })
+}
+
+test "of two copies that change one file at once, one saves and the other says that it hasn't"
+    with scenarios {
+  on_a_machine(() => {
+    (first, second) = (open_plan(), open_plan())
+    first.type_text("+")
+    second.type_text("-")
+    wait(2s)
+
+    (winner, loser) = if first_slot_minutes() == 30 { (first, second) } else { (second, first) }
+    expect first_slot_minutes() is 30 | 20
+    expect screen(loser).contains("NOT SAVED") and not screen(winner).contains("NOT SAVED")
+  })
+}
+
+test "whatever fails, the file has the old plan or the new one" with scenarios {
+  on_a_machine(() => {
+    exit_code = simulate(() => {
+      app = start_command("plan.json", has_terminal: true)
+      app.type_text("+q")
+      app.wait_for_exit(10m)
+    })
+
+    expect first_slot_minutes() == 30 or (first_slot_minutes() == 25 and exit_code != 0)
+  })
+}
