@@ -6,11 +6,12 @@ import io
 import screen_io { ScreenIo }
 import terminal
 import extra/term_ui as ui
+import ./app { App }
 import ./cards
 import ./plan { Plan }
 import ./plan_file { PlanFile }
 import ./schedule { Schedule }
-import ./view { App }
+import ./view
 
 // Plans a star party, which is kept in FILE.
 data Options {
@@ -29,7 +30,7 @@ type State { app: App, file: PlanFile }
 
 // Editing goes on after a failure, and the save is tried again.
 fn autosave(edit state: State) {
-  current = state.app.planner.plan()
+  current = (state.app.planner else return).plan()
   if not state.file.holds(current) and ui.every("save", save_interval) {
     var problem: Text? = none
     state.file.save(current) catch e { problem = "{e}" }
@@ -55,16 +56,16 @@ fn run_on_screen(edit state: State) -> ui.Ending {
 
 fn edit_plan(path: Path) -> u8 {
   file = PlanFile.open(path) catch e { return io.report(1, "lineup: can't read the plan: {e}") }
-  saved = file.saved else return io.report(1, "lineup: there's no such plan")
-  var state = State { app: App.new(saved), file }
+  var state = State { app: App.new(file.saved), file }
   ending = run_on_screen(edit state) catch e {
     return io.report(1, "lineup: can't use the terminal: {e}")
   }
 
-  current = state.app.planner.plan()
-  state.file.save(current) catch e {
-    Console.print(current.to_json())
-    return io.report(1, "lineup: can't save the plan, so it's printed above: {e}")
+  if state.app.planner is some(planner) {
+    state.file.save(planner.plan()) catch e {
+      Console.print(planner.plan().to_json())
+      return io.report(1, "lineup: can't save the plan, so it's printed above: {e}")
+    }
   }
 
   match ending {

@@ -93,3 +93,10 @@ test "a damaged file is left as it is" {
   Fs.files["plan.json"] = copy "\{oops".bytes
   expect main() == 1 and Fs.files["plan.json"] == "\{oops".bytes
 }
+
+test "a new plan's file is made once its site is entered" {
+  run_as_written()
+  Fs.files.clear()
+  Stdin.after(1s, "Beach\r33.87 S\r151.21 E\rsydney\r2027-06-05\r18:00\r21:00\rq")
+  expect main() == 0 and Plan.from_json(Fs.files["plan.json"]).site.time_zone == "Australia/Sydney"
+}

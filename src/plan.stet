@@ -51,6 +51,8 @@ pub fn Plan.from_json(bytes: [u8]) -> Plan { json.decode_saved<Plan>(bytes) }
 
 pub fn Plan.to_json(self) -> Text { json.pretty(json.encode(self)) + "\n" }
 
+pub fn Plan.set_site(edit self, take entered: Site) { @site = entered }
+
 // Returns none for a break.
 pub fn Plan.object_in(self, slot: Slot) -> SkyObject? {
   claim if result is some(object) { slot.object == object.name and @objects.has(object) }

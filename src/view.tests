@@ -67,3 +67,45 @@ test "any keys on any screen draw without a panic" (choices: List<u8>, columns: 
     _ = desk.press("")
   }
 }
+
+const site_keys = "Beach\r33.87 S\r151.21 E\rsydney\r2027-06-05\r18:00\r21:00\r"
+
+fn Desk.empty() -> Desk {
+  Desk { app: App.new(none), session: ui.Session.new((80, 24)) }
+}
+
+test "a new plan begins by asking for the site" {
+  var desk = Desk.empty()
+  expect desk.press("").contains("Where and when")
+  expect desk.press(site_keys).contains("Beach · Sat 5 Jun 2027, 18:00-21:00 AEST")
+}
+
+test "canceling the first form quits" {
+  var desk = Desk.empty()
+  _ = desk.press("\x1b")
+  expect desk.session.has_quit() and desk.app.planner is none
+}
+
+test "a mistake keeps the form open, at the field that has it" {
+  var desk = Desk.empty()
+  screen = desk.press(site_keys.replace("151.21 E", "151.21"))
+  expect screen.contains(`Longitude can't be "151.21".`) and screen.contains("With its side")
+  expect not desk.press(" E").contains("can't be")
+  expect desk.press("\x13").contains("Beach · Sat 5 Jun 2027")
+}
+
+test "letters typed in a form aren't commands, and Esc drops them" {
+  var desk = Desk()
+  expect desk.press("sqxu").contains("Hilltop Parkqxu")
+  expect desk.press("\x1b") == screen_after("") and not desk.session.has_quit()
+}
+
+test "a form that's handed in untouched changes nothing" {
+  expect screen_after("xs\x13u") == screen_after("")
+}
+
+test "a new date recalculates the lanes, and warns about what moves" {
+  screen = screen_after("s\x1b[B\x1b[B\x1b[B\x1b[B\x152027-03-13\x13")
+  expect screen.contains("Sat 13 Mar 2027") and screen.contains("18:15 ✗*Albireo")
+  expect screen.contains("enter their coordinates for the new date: Saturn")
+}

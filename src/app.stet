@@ -1,0 +1,54 @@
+// What's open on the screen, and what happens when a form is handed in.
+import ./forms { Form, Mistake }
+import ./plan { Plan }
+import ./planner { Planner }
+import ./site { Site }
+
+pub data App {
+  // There's no plan until the site has been entered.
+  planner: Planner?,
+  form: Form? = none,
+  // Shown until the next key.
+  notice: Text = "",
+  save_problem: Text? = none,
+}
+
+pub fn App.new(take saved: Plan?) -> App {
+  existing = saved else return App { planner: none, form: Form.for_new_site() }
+  App { planner: Planner.new(existing) }
+}
+
+// Puts the open form into the plan and closes it, or else leaves it open and returns its mistake.
+pub fn App.submit_form(edit self) -> Mistake? {
+  var form = @form.take() else return none
+  @apply(form) catch mistake {
+    form.mistake = mistake
+    @form = form
+    return mistake
+  }
+
+  none
+}
+
+fn App.apply(edit self, form: Form) {
+  match form.subject {
+    :site => @set_site(form.read_site())
+  }
+}
+
+fn App.set_site(edit self, take entered: Site) {
+  edit current = @planner else {
+    @planner = Planner.new(Plan.new(entered))
+    return
+  }
+
+  var changed = copy current.plan()
+  wanderers = changed.objects.filter(object => object.kind is :moon | :planet | :comet)
+  if entered.date != changed.site.date and not wanderers.is_empty() {
+    names = wanderers.map(object => "{object.name}").join(", ")
+    @notice = "These move, so enter their coordinates for the new date: {names}"
+  }
+
+  changed.set_site(entered)
+  current.commit(changed, current.cursor)
+}
