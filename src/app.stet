@@ -1,6 +1,7 @@
 // What's open on the screen, and what happens when a form is handed in.
 import ./forms { Form, Mistake }
-import ./plan { Plan }
+import ./objects { Name }
+import ./plan { Place, Plan }
 import ./planner { Planner }
 import ./site { Site }
 
@@ -33,6 +34,7 @@ pub fn App.submit_form(edit self) -> Mistake? {
 fn App.apply(edit self, form: Form) {
   match form.subject {
     :site => @set_site(form.read_site())
+    :telescope(lane) => @set_telescope(lane, form)
   }
 }
 
@@ -51,4 +53,23 @@ fn App.set_site(edit self, take entered: Site) {
 
   changed.set_site(entered)
   current.commit(changed, current.cursor)
+}
+
+fn App.set_telescope(edit self, lane: Size?, form: Form) {
+  edit current = @planner else panic("telescopes come after the site")
+  var changed = copy current.plan(), cursor = current.cursor
+  entered = form.read_telescope(all_but(lane, changed.telescopes.map(each => each.name)))
+  if lane is some(existing) {
+    changed.set_telescope(existing, entered)
+  } else {
+    cursor = Place { lane: changed.telescopes.size, row: 0 }
+    changed.add_telescope(entered)
+  }
+
+  current.commit(changed, cursor)
+}
+
+fn all_but(position: Size?, take names: List<Name>) -> List<Name> {
+  if position is some(own) { _ = names.remove(own) }
+  names
 }

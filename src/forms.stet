@@ -3,7 +3,9 @@ import time { Date }
 import unicode
 import ./angles { Latitude, Longitude }
 import ./objects { Name }
+import ./plan { Telescope }
 import ./site { ClockTime, PartyDate, Site }
+import ./skyline { Skyline }
 
 pub table Field | label: Str  | hint: Str {
   name          | "Name"      | "Anything but blank."
@@ -13,9 +15,19 @@ pub table Field | label: Str  | hint: Str {
   date          | "Date"      | "The day when it opens, from 1900 to 2199, such as 2027-01-09."
   opens         | "Opens"     | "On the 24-hour clock, such as 19:30."
   closes        | "Closes"    | "On the 24-hour clock. It may be after midnight."
+  volunteer     | "Volunteer" | "Who runs it, for their card. It may be blank."
+  skyline       | "Skyline"   | skyline_hint
 }
 
-pub type Subject = site
+const skyline_hint = """
+  Each tree or roof as NAME FROM-TO HEIGHT, with commas between, such as
+      all 10, oaks 60-120 35, gym roof NW-NE 25
+  All are in whole degrees. Bearings go clockwise, from north at 0.
+  For a view with nothing in the way, type all 0.
+  """
+
+// A position says which one is being changed, and is none for a new one.
+pub type Subject = site | telescope(Size?)
 
 pub data Form { subject: Subject, title: Text, values: Map<Field, Text>, mistake: Mistake? = none }
 
@@ -64,3 +76,39 @@ pub fn Form.read_site(self) -> Site {
 }
 
 fn read_date(text: Str) -> PartyDate? { PartyDate.of(try Date.parse(text)) }
+
+pub fn Form.for_new_telescope() -> Form {
+  Form {
+    subject: :telescope(none),
+    title: "New telescope",
+    values: blanks([:name, :volunteer, :skyline]),
+  }
+}
+
+pub fn Form.for_telescope(lane: Size, current: Telescope) -> Form {
+  var form = Form { ..Form.for_new_telescope(), subject: :telescope(lane), title: "Telescope" }
+  form.values[:name] = current.name
+  form.values[:volunteer] = current.volunteer
+  form.values[:skyline] = "{current.skyline}"
+  form
+}
+
+pub fn Form.read_telescope(self, other_names: [Name]) -> Telescope {
+  name = @read_unique_name(other_names)
+  trees = Skyline.parse(@text(:skyline)) catch bad {
+    fail Mistake { field: :skyline, message: "\"{bad.text}\" isn't NAME FROM-TO HEIGHT." }
+  }
+
+  // A skyline that was skipped by accident would approve everything above the horizon.
+  if trees.obstacles.is_empty() { fail @misread(:skyline) }
+  Telescope { name, volunteer: @text(:volunteer), skyline: trees }
+}
+
+fn Form.read_unique_name(self, other_names: [Name]) -> Name {
+  name = Name.of(@text(:name)) else fail @misread(:name)
+  if other_names.any(other => unicode.name_key(other) == unicode.name_key(name)) {
+    fail Mistake { field: :name, message: "There's already one named {name}." }
+  }
+
+  name
+}

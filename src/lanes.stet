@@ -15,7 +15,9 @@ const roomy_lane = 38
 pub fn draw(edit frame: Frame, schedule: Schedule, cursor: Place) {
   count = schedule.bookings.size
   shown = min(count, max((frame.columns + 1) / (narrowest_lane + 1), 1))
-  if shown == 0 { return }
+  if shown == 0 {
+    return frame.put(1, 1, "Press n to add a telescope.", styles.accent)
+  }
 
   width = min((frame.columns + 1) / shown - 1, widest_lane)
   first = first_shown(cursor.lane, shown, count)

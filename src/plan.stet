@@ -53,6 +53,24 @@ pub fn Plan.to_json(self) -> Text { json.pretty(json.encode(self)) + "\n" }
 
 pub fn Plan.set_site(edit self, take entered: Site) { @site = entered }
 
+// Adds a telescope with an empty lane.
+pub fn Plan.add_telescope(edit self, entered: Telescope) {
+  @telescopes.push(Telescope { ..entered, slots: [] })
+}
+
+// The lane keeps the slots that it has.
+pub fn Plan.set_telescope(edit self, lane: Size, entered: Telescope) {
+  require lane < @telescopes.size
+
+  @telescopes[lane] = Telescope { ..entered, slots: copy @telescopes[lane].slots }
+}
+
+pub fn Plan.remove_telescope(edit self, lane: Size) {
+  require lane < @telescopes.size
+
+  _ = @telescopes.remove(lane)
+}
+
 // Returns none for a break.
 pub fn Plan.object_in(self, slot: Slot) -> SkyObject? {
   claim if result is some(object) { slot.object == object.name and @objects.has(object) }

@@ -1,7 +1,7 @@
 // The plan that's being edited, with a cursor and a history. Every change goes through `commit`,
 // which works out the whole schedule again.
 import ./objects { Name }
-import ./plan { Minutes, Place, Plan, Slot }
+import ./plan { Minutes, Place, Plan, Slot, Telescope }
 import ./schedule { Schedule }
 
 pub table Direction | lanes: Int | rows: Int {
@@ -30,6 +30,8 @@ pub fn Planner.new(take plan: Plan) -> Planner {
 pub fn Planner.plan(self) -> read Plan { @schedule.plan }
 
 pub fn Planner.selected_slot(self) -> Slot? { @plan().slot_at(@cursor) }
+
+pub fn Planner.selected_telescope(self) -> read Telescope? { @plan().telescopes.get(@cursor.lane) }
 
 // Returns the place nearest to this one that the cursor can be at.
 fn nearest_place(plan: Plan, lane: Int, row: Int) -> Place {
@@ -116,4 +118,12 @@ pub fn Planner.add_slot(edit self, take object: Name?) {
   // allow(slow-guard): working out the schedule again costs far more.
   changed.insert_slot(place, Slot { object, minutes: selected?.minutes else usual_minutes })
   @commit(changed, place)
+}
+
+pub fn Planner.remove_telescope(edit self) {
+  if @selected_telescope() is none { return }
+
+  var changed = copy @plan()
+  changed.remove_telescope(@cursor.lane)
+  @commit(changed, @cursor)
 }

@@ -27,6 +27,18 @@ fn show_board(edit state: App) {
   footer(state.notice, "←↓↑→ select  Shift+←↓↑→ move  +/- length  s site  u undo  q quit")
   board.handle_keys(edit planner)
   if ui.is_pressed(:char('s')) { state.form = Form.for_site(planner.plan().site) }
+  if ui.is_pressed(:char('n')) { state.form = Form.for_new_telescope() }
+  if planner.selected_telescope() is some(telescope) {
+    if ui.is_pressed(:char('t')) {
+      state.form = Form.for_telescope(planner.cursor.lane, telescope)
+    }
+
+    if ui.is_pressed(:char('X')) {
+      state.notice = "Removed {telescope.name} and its lane. Press u to undo."
+      planner.remove_telescope()
+    }
+  }
+
   if ui.is_pressed(:char('q')) { ui.quit() }
 }
 

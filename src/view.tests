@@ -109,3 +109,27 @@ test "a new date recalculates the lanes, and warns about what moves" {
   expect screen.contains("Sat 13 Mar 2027") and screen.contains("18:15 ✗*Albireo")
   expect screen.contains("enter their coordinates for the new date: Saturn")
 }
+
+test "a new telescope gets an empty lane" {
+  var desk = Desk.empty()
+  expect desk.press(site_keys).contains("Press n to add a telescope.")
+  screen = desk.press("nDob\rAnn\rall 10\r")
+  expect screen.contains("Dob · Ann") and screen.contains("a adds an object")
+}
+
+test "a telescope needs a name of its own and a skyline" {
+  expect screen_after("nREFRACTOR\r\rall 0\r").contains("There's already one named REFRACTOR.")
+  expect screen_after("nBinoculars\r\r\r").contains("Skyline is needed.")
+  expect screen_after("nBinoculars\r\rall 5, oaks 35\r").contains(`"oaks 35" isn't NAME FROM-TO`)
+}
+
+test "changing a skyline keeps the lane, and judges it again" {
+  screen = screen_after("t\r\r, tower S-SW 60\r")
+  expect screen.contains("18:15 ✗ Saturn") and screen.contains("behind the tower at 18:15")
+}
+
+test "removing a telescope ends its clashes, and can be undone" {
+  screen = screen_after("X")
+  expect screen.contains("Removed 10-inch Dob") and not screen.contains("clashing")
+  expect screen_after("XXXXuuu") == screen_after("")
+}
