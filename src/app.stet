@@ -5,9 +5,13 @@ import ./plan { Place, Plan }
 import ./planner { Planner }
 import ./site { Site }
 
+pub type Screen = board | objects
+
 pub data App {
   // There's no plan until the site has been entered.
   planner: Planner?,
+  screen: Screen = :board,
+  selected_object: Size = 0,
   form: Form? = none,
   // Shown until the next key.
   notice: Text = "",
@@ -35,6 +39,7 @@ fn App.apply(edit self, form: Form) {
   match form.subject {
     :site => @set_site(form.read_site())
     :telescope(lane) => @set_telescope(lane, form)
+    :object(index) => @set_object(index, form)
   }
 }
 
@@ -67,6 +72,33 @@ fn App.set_telescope(edit self, lane: Size?, form: Form) {
   }
 
   current.commit(changed, cursor)
+}
+
+fn App.set_object(edit self, index: Size?, form: Form) {
+  edit current = @planner else panic("objects come after the site")
+  var changed = copy current.plan()
+  entered = form.read_object(all_but(index, changed.objects.map(each => each.name)))
+  if index is some(existing) {
+    changed.set_object(existing, entered)
+  } else {
+    @selected_object = changed.objects.size
+    changed.add_object(entered)
+  }
+
+  current.commit(changed, current.cursor)
+}
+
+pub fn App.remove_selected_object(edit self) {
+  edit current = @planner else return
+  name = (current.plan().objects.get(@selected_object) else return).name
+  var changed = copy current.plan()
+  changed.remove_object(@selected_object) catch used {
+    @notice = "{name} is still in the lane for {used.telescope}. Remove it there first."
+    return
+  }
+
+  @notice = "Removed {name}. Press u to undo."
+  current.commit(changed, current.cursor)
 }
 
 fn all_but(position: Size?, take names: List<Name>) -> List<Name> {

@@ -1,23 +1,32 @@
 // The forms that the organizer fills in, and how their text becomes part of a plan.
 import time { Date }
 import unicode
-import ./angles { Latitude, Longitude }
-import ./objects { Name }
+import ./angles { Declination, Latitude, Longitude, RightAscension }
+import ./objects { Kind, Name, SkyObject }
 import ./plan { Telescope }
 import ./site { ClockTime, PartyDate, Site }
 import ./skyline { Skyline }
 
-pub table Field | label: Str  | hint: Str {
-  name          | "Name"      | "Anything but blank."
-  latitude      | "Latitude"  | "Such as 40.01 N, or -33 52 08."
-  longitude     | "Longitude" | "With its side or its sign, such as 105.27 W or +13.4."
-  time_zone     | "Time zone" | "Such as America/Denver, or just Denver."
-  date          | "Date"      | "The day when it opens, from 1900 to 2199, such as 2027-01-09."
-  opens         | "Opens"     | "On the 24-hour clock, such as 19:30."
-  closes        | "Closes"    | "On the 24-hour clock. It may be after midnight."
-  volunteer     | "Volunteer" | "Who runs it, for their card. It may be blank."
-  skyline       | "Skyline"   | skyline_hint
+pub table Field   | label: Str        | hint: Str {
+  name            | "Name"            | "Anything but blank."
+  latitude        | "Latitude"        | "Such as 40.01 N, or -33 52 08."
+  longitude       | "Longitude"       | "With its side or its sign, such as 105.27 W or +13.4."
+  time_zone       | "Time zone"       | "Such as America/Denver, or just Denver."
+  date            | "Date"            | "The day when it opens, from 1900 to 2199, such as 2027-01-09."
+  opens           | "Opens"           | "On the 24-hour clock, such as 19:30."
+  closes          | "Closes"          | "On the 24-hour clock. It may be after midnight."
+  volunteer       | "Volunteer"       | "Who runs it, for their card. It may be blank."
+  skyline         | "Skyline"         | skyline_hint
+  kind            | "Kind"            | kind_hint
+  right_ascension | "Right ascension" | "For J2000, such as 5 35 17, 5h35.3m or 83.82d."
+  declination     | "Declination"     | "For J2000, such as -5 23 28 or +41.27."
+  note            | "Note"            | "Anything for the volunteer's card. It may be blank."
 }
+
+const kind_hint = """
+  moon, planet, star, double, cluster, globular, nebula, galaxy, comet or
+  other. The first few letters will do.
+  """
 
 const skyline_hint = """
   Each tree or roof as NAME FROM-TO HEIGHT, with commas between, such as
@@ -27,7 +36,7 @@ const skyline_hint = """
   """
 
 // A position says which one is being changed, and is none for a new one.
-pub type Subject = site | telescope(Size?)
+pub type Subject = site | telescope(Size?) | object(Size?)
 
 pub data Form { subject: Subject, title: Text, values: Map<Field, Text>, mistake: Mistake? = none }
 
@@ -102,6 +111,40 @@ pub fn Form.read_telescope(self, other_names: [Name]) -> Telescope {
   // A skyline that was skipped by accident would approve everything above the horizon.
   if trees.obstacles.is_empty() { fail @misread(:skyline) }
   Telescope { name, volunteer: @text(:volunteer), skyline: trees }
+}
+
+pub fn Form.for_new_object() -> Form {
+  Form {
+    subject: :object(none),
+    title: "New object",
+    values: blanks([:name, :kind, :right_ascension, :declination, :note]),
+  }
+}
+
+pub fn Form.for_object(index: Size, current: SkyObject) -> Form {
+  var form = Form { ..Form.for_new_object(), subject: :object(index), title: "Object" }
+  form.values[:name] = current.name
+  form.values[:kind] = current.kind.name
+  form.values[:right_ascension] = "{current.right_ascension}"
+  form.values[:declination] = "{current.declination}"
+  form.values[:note] = current.note
+  form
+}
+
+pub fn Form.read_object(self, other_names: [Name]) -> SkyObject {
+  SkyObject {
+    name: @read_unique_name(other_names),
+    kind: read_kind(@text(:kind)) else fail @misread(:kind),
+    right_ascension: RightAscension.read(@text(:right_ascension))
+      else fail @misread(:right_ascension),
+    declination: Declination.read(@text(:declination)) else fail @misread(:declination),
+    note: @text(:note),
+  }
+}
+
+fn read_kind(text: Str) -> Kind? {
+  [only] = Kind.all.filter(kind => kind.name.starts_with(text.lower_ascii())) else return none
+  only
 }
 
 fn Form.read_unique_name(self, other_names: [Name]) -> Name {

@@ -71,6 +71,43 @@ pub fn Plan.remove_telescope(edit self, lane: Size) {
   _ = @telescopes.remove(lane)
 }
 
+pub fn Plan.add_object(edit self, take entered: SkyObject) {
+  // allow(slow-guard): working out the schedule again costs far more.
+  require @objects.all(object => object.name != entered.name)
+
+  @objects.push(entered)
+}
+
+// The slots that show this object follow it to its new name.
+pub fn Plan.set_object(edit self, index: Size, take entered: SkyObject) {
+  require index < @objects.size
+  require every other in 0..@objects.size { other == index or @objects[other].name != entered.name }
+
+  old_name = copy @objects[index].name
+  @telescopes = @telescopes.map(telescope => Telescope {
+    ..telescope,
+    slots: telescope.slots.map(slot => {
+      if slot.object == old_name { Slot { ..slot, object: entered.name } } else { slot }
+    }),
+  })
+
+  @objects[index] = entered
+}
+
+pub data StillLinedUp { telescope: Name }
+
+pub fn Plan.remove_object(edit self, index: Size) {
+  require index < @objects.size
+
+  for telescope in @telescopes {
+    if telescope.slots.any(slot => slot.object == @objects[index].name) {
+      fail StillLinedUp { telescope: telescope.name }
+    }
+  }
+
+  _ = @objects.remove(index)
+}
+
 // Returns none for a break.
 pub fn Plan.object_in(self, slot: Slot) -> SkyObject? {
   claim if result is some(object) { slot.object == object.name and @objects.has(object) }

@@ -4,6 +4,7 @@ import ./app { App }
 import ./board
 import ./form_dialog
 import ./forms { Form }
+import ./object_list
 import ./styles
 
 // This runs again after every key, so the state changes only inside a handler.
@@ -14,7 +15,11 @@ pub fn show(edit state: App) {
   })
 
   if state.save_problem is some(problem) { ui.label(" NOT SAVED: {problem}", style: styles.bad) }
-  show_board(edit state)
+  match state.screen {
+    :board => show_board(edit state)
+    :objects => show_objects(edit state)
+  }
+
   form_dialog.show(edit state)
 
   // The first form was canceled, so there's nothing to plan.
@@ -24,8 +29,9 @@ pub fn show(edit state: App) {
 fn show_board(edit state: App) {
   edit planner = state.planner else return
   board.show(planner)
-  footer(state.notice, "←↓↑→ select  Shift+←↓↑→ move  +/- length  s site  u undo  q quit")
+  footer(state.notice, "←↓↑→ select  Shift+←↓↑→ move  +/- length  a add  u undo  q quit")
   board.handle_keys(edit planner)
+  if ui.is_pressed(:char('a')) { state.screen = :objects }
   if ui.is_pressed(:char('s')) { state.form = Form.for_site(planner.plan().site) }
   if ui.is_pressed(:char('n')) { state.form = Form.for_new_telescope() }
   if planner.selected_telescope() is some(telescope) {
@@ -40,6 +46,26 @@ fn show_board(edit state: App) {
   }
 
   if ui.is_pressed(:char('q')) { ui.quit() }
+}
+
+fn show_objects(edit state: App) {
+  edit planner = state.planner else return
+  state.selected_object = object_list.show(planner, state.selected_object)
+  footer(state.notice, "Enter add to the lane  n new  e edit  x remove  u undo  Esc back")
+
+  if planner.plan().objects.get(state.selected_object) is some(object) {
+    if ui.is_pressed(:char('e')) { state.form = Form.for_object(state.selected_object, object) }
+    if planner.selected_telescope() is not none and ui.is_pressed(:enter) {
+      planner.add_slot(object.name)
+      state.screen = :board
+    }
+  }
+
+  if ui.is_pressed(:char('u')) { planner.undo() }
+  if ui.is_pressed(:char('r')) { planner.redo() }
+  if ui.is_pressed(:char('x')) { state.remove_selected_object() }
+  if ui.is_pressed(:char('n')) { state.form = Form.for_new_object() }
+  if ui.is_pressed(:escape) or ui.is_pressed(:char('q')) { state.screen = :board }
 }
 
 fn footer(notice: Str, keys: Str) {

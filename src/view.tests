@@ -133,3 +133,32 @@ test "removing a telescope ends its clashes, and can be undone" {
   expect screen.contains("Removed 10-inch Dob") and not screen.contains("clashing")
   expect screen_after("XXXXuuu") == screen_after("")
 }
+
+test "the list of objects says when this telescope can see each" {
+  screen = screen_after("a")
+  expect screen.contains("Add to 10-inch Dob at 18:40")
+  expect screen.lines().any(line => line.contains("Orion Nebula") and line.contains("19:35-20:45"))
+  expect screen.lines().any(line => line.contains("Albireo") and line.contains("never"))
+}
+
+test "an object is entered, and then added after the cursor" {
+  screen = screen_after("anCapella\rst\r5 16 41\r+45 59 53\r\r\r")
+  expect screen.contains("18:40 ✓ Capella") and screen.contains("Capella · star · 18:40-19:05")
+}
+
+test "an object's mistakes are pointed out" {
+  expect screen_after("anm15\x13").contains("There's already one named m15.")
+  expect screen_after("anM1\rg\x13").contains(`Kind can't be "g".`)
+  expect screen_after("anM1\rneb\r25 00\x13").contains(`Right ascension can't be "25 00".`)
+}
+
+test "changing an object changes it in every lane" {
+  screen = screen_after("ae\x15Sirius\r\r\x156 45 09\r\x15-16 43\x13\x1b")
+  expect screen.contains("18:15 ✗ Sirius") and screen.count("✗ Sirius") == 2
+  expect not screen.contains("Saturn")
+}
+
+test "an object can be removed only once no lane has it" {
+  expect screen_after("ax").contains("Saturn is still in the lane for 10-inch Dob.")
+  expect not screen_after("xlljxaxj").contains("Saturn")
+}
