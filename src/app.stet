@@ -101,6 +101,22 @@ pub fn App.remove_selected_object(edit self) {
   current.commit(changed, current.cursor)
 }
 
+pub fn App.order_lanes(edit self, lanes: [Size]) {
+  edit current = @planner else return
+  before = copy current.plan()
+  current.order_lanes(lanes)
+
+  outcome = if current.plan() == before {
+    "No better order was found."
+  } else {
+    "Reordered. Press u to undo."
+  }
+
+  hidden =
+    lanes.sum(lane => current.schedule.verdicts[lane].count(each => each.hidden_at is not none))
+  @notice = if hidden == 0 { outcome } else { "{outcome} Still not approved: {hidden}." }
+}
+
 fn all_but(position: Size?, take names: List<Name>) -> List<Name> {
   if position is some(own) { _ = names.remove(own) }
   names

@@ -157,3 +157,33 @@ pub fn Plan.move_slot(edit self, from: Place, to: Place) {
   moved = @telescopes[from.lane].slots.remove(from.row)
   @telescopes[to.lane].slots.insert(to.row, moved)
 }
+
+// `order` has each of the lane's rows once, in the order that their slots should now come.
+pub fn Plan.reorder(edit self, lane: Size, order: [Size]) {
+  require lane < @telescopes.size
+
+  // **Nothing lost.** Whatever order is asked for, each lane has the slots that it had.
+  claim have_same_slots(@telescopes, old @telescopes)
+
+  @telescopes[lane].slots = reordered(@telescopes[lane].slots, order)
+}
+
+pub spec fn have_same_slots(after: [Telescope], before: [Telescope]) -> Bool {
+  after.size == before.size
+    and every lane in 0..after.size { is_permutation(after[lane].slots, before[lane].slots) }
+}
+
+fn reordered(slots: [Slot], order: [Size]) -> List<Slot> {
+  claim is_permutation(result, slots)
+
+  var placed = copy slots, rows = List.filled_by(slots.size, row => row)
+  for row, wanted in order {
+    invariant is_permutation(placed, slots)
+
+    found = rows.find(wanted) else panic("an order has only the lane's rows")
+    rows.swap(row, found)
+    placed.swap(row, found)
+  }
+
+  placed
+}

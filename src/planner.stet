@@ -1,7 +1,8 @@
 // The plan that's being edited, with a cursor and a history. Every change goes through `commit`,
 // which works out the whole schedule again.
+import ./ordering
 import ./objects { Name }
-import ./plan { Minutes, Place, Plan, Slot, Telescope }
+import ./plan { Minutes, Place, Plan, Slot, Telescope, have_same_slots }
 import ./schedule { Schedule }
 
 pub table Direction | lanes: Int | rows: Int {
@@ -125,5 +126,19 @@ pub fn Planner.remove_telescope(edit self) {
 
   var changed = copy @plan()
   changed.remove_telescope(@cursor.lane)
+  @commit(changed, @cursor)
+}
+
+// Puts these lanes in their best order, one after another, as one step that can be undone.
+pub fn Planner.order_lanes(edit self, lanes: [Size]) {
+  claim have_same_slots(@schedule.plan.telescopes, old @schedule.plan.telescopes)
+
+  var changed = copy @plan()
+  for lane in lanes {
+    invariant have_same_slots(changed.telescopes, @schedule.plan.telescopes)
+
+    changed.reorder(lane, ordering.best_order(Schedule.of(copy changed), lane))
+  }
+
   @commit(changed, @cursor)
 }

@@ -116,7 +116,7 @@ fn judge_lane(lanes: [List<Booking>], lane: Size, skyline: Skyline, night: Night
 }
 
 // `last_kind` is the kind of the object that this lane shows before this one.
-fn judge(
+pub fn judge(
   booking: Booking,
   last_kind: Kind?,
   lanes: [List<Booking>],
@@ -130,7 +130,7 @@ fn judge(
     hidden_at: booking.first_hidden_minute(skyline, night),
     clashing_lanes: clashing_lanes(booking, lanes, lane),
     is_too_bright: is_too_bright(booking, night),
-    repeats_kind: last_kind is not none and booking.object?.kind == last_kind,
+    repeats_kind: repeats(last_kind, booking.object?.kind),
     runs_late: booking.end > night.length,
   }
 }
@@ -152,6 +152,8 @@ fn clashing_lanes(booking: Booking, lanes: [List<Booking>], lane: Size) -> List<
 
   found
 }
+
+pub fn repeats(last_kind: Kind?, kind: Kind?) -> Bool { kind is not none and kind == last_kind }
 
 fn is_too_bright(booking: Booking, night: Night) -> Bool {
   object = booking.object else return false

@@ -29,7 +29,7 @@ pub fn show(edit state: App) {
 fn show_board(edit state: App) {
   edit planner = state.planner else return
   board.show(planner)
-  footer(state.notice, "←↓↑→ select  Shift+←↓↑→ move  +/- length  a add  u undo  q quit")
+  footer(state.notice, "←↓↑→ select  Shift+←↓↑→ move  +/- length  a add  o order  u undo  q quit")
   board.handle_keys(edit planner)
   if ui.is_pressed(:char('a')) { state.screen = :objects }
   if ui.is_pressed(:char('s')) { state.form = Form.for_site(planner.plan().site) }
@@ -46,6 +46,12 @@ fn show_board(edit state: App) {
   }
 
   if ui.is_pressed(:char('q')) { ui.quit() }
+
+  (lane, count) = (planner.cursor.lane, planner.plan().telescopes.size)
+  if count > 0 and ui.is_pressed(:char('o')) { state.order_lanes([lane]) }
+  if count > 0 and ui.is_pressed(:char('O')) {
+    state.order_lanes(List.filled_by(count, each => each))
+  }
 }
 
 fn show_objects(edit state: App) {

@@ -162,3 +162,16 @@ test "an object can be removed only once no lane has it" {
   expect screen_after("ax").contains("Saturn is still in the lane for 10-inch Dob.")
   expect not screen_after("xlljxaxj").contains("Saturn")
 }
+
+test "o orders the lane, and says if that isn't enough" {
+  screen = screen_after("o")
+  expect screen.contains("16/16 approved") and screen.contains("Reordered.")
+  expect screen_after("oo").contains("No better order was found.")
+  expect screen_after("lHo").contains("Still not approved: 1.")
+}
+
+test "O orders every lane, as one step to undo" {
+  screen = screen_after("O")
+  expect screen.contains("16/16 approved") and not screen.contains("clashing")
+  expect screen_after("lJJOu") == screen_after("lJJ")
+}

@@ -1,0 +1,120 @@
+// Searches for the order of a lane that has the fewest faults, by simulated annealing. It only
+// proposes an order. Whether that's approved is for the schedule to say, as with any other.
+import random
+import ./bookings { Booking }
+import ./objects { Kind }
+import ./schedule { Schedule, judge, repeats }
+
+// Each field counts slots. One order is better than another by the first field in which they
+// differ.
+data Faults {
+  hidden: Int = 0,
+  clashing: Int = 0,
+  bright_or_late: Int = 0,
+  repeating: Int = 0,
+  moved: Int = 0,
+}
+
+Faults is Ordered
+
+// Guides the search, which needs one number so that it can sometimes take a step for the worse.
+fn Faults.weight(self) -> F64 {
+  F64(120 * @hidden + 60 * @clashing + 40 * @bright_or_late + 20 * @repeating + @moved)
+}
+
+const first_temperature = 60.0
+const last_temperature = 0.5
+
+// A fixed seed gives the same order for the same plan.
+const seed = 1
+
+// A long lane gets fewer tries, since each takes longer and the screen waits for them all.
+const most_slots_judged = 4_000_000
+
+type Search {
+  schedule: read Schedule,
+  lane: Size,
+  kinds: List<Kind?>,
+  // A slot's own faults depend only on its row and when it starts, so each is worked out once.
+  known: Map<(Size, Int), Faults> = Map(),
+}
+
+// Returns the lane's rows in their new order, which is the present one unless another is better.
+pub fn best_order(schedule: Schedule, lane: Size) -> List<Size> {
+  count = schedule.bookings[lane].size
+  var order: List<Size> = List.filled_by(count, row => row)
+  if count < 2 { return order }
+
+  var search = Search {
+    schedule,
+    lane,
+    kinds: schedule.bookings[lane].map(each => each.object?.kind),
+  }
+
+  var rng = random.new(seed), faults = search.faults_of(order)
+  var best = copy order, fewest = faults
+  tries = min(400 * count * count, most_slots_judged / count)
+  for tried in 0..tries {
+    candidate = neighbor(order, edit rng)
+    found = search.faults_of(candidate)
+    if found < fewest { (best, fewest) = (candidate, found) }
+
+    cooling = (last_temperature / first_temperature).pow(F64(tried) / F64(tries))
+    chance = ((faults.weight() - found.weight()) / (first_temperature * cooling)).exp()
+    if rng.float() < chance { (order, faults) = (candidate, found) }
+  }
+
+  best
+}
+
+// Swaps two slots, or carries one to another row.
+fn neighbor(order: [Size], edit rng: random.Rng) -> List<Size> {
+  var changed = copy order
+  (from, to) = (rng.below(order.size), rng.below(order.size))
+  if rng.below(2) == 0 {
+    changed.swap(from, to)
+  } else {
+    carried = changed.remove(from)
+    changed.insert(to, carried)
+  }
+
+  changed
+}
+
+fn Search.faults_of(edit self, order: [Size]) -> Faults {
+  var total = Faults {}, start = 0, last_kind: Kind? = none
+  for position, row in order {
+    own = @own_faults(row, start)
+    total.hidden += own.hidden
+    total.clashing += own.clashing
+    total.bright_or_late += own.bright_or_late
+    if repeats(last_kind, @kinds[row]) { total.repeating += 1 }
+    if position != row { total.moved += 1 }
+
+    last_kind = @kinds[row] else last_kind
+    start += @schedule.plan.telescopes[@lane].slots[row].minutes
+  }
+
+  total
+}
+
+fn Search.own_faults(edit self, row: Size, start: Int) -> Faults {
+  if @known.get((row, start)) is some(faults) { return faults }
+
+  telescope = @schedule.plan.telescopes[@lane]
+  booking = Booking {
+    ..@schedule.bookings[@lane][row],
+    start,
+    end: start + telescope.slots[row].minutes,
+  }
+
+  verdict = judge(booking, none, @schedule.bookings, @lane, telescope.skyline, @schedule.night)
+  faults = Faults {
+    hidden: if verdict.hidden_at is none { 0 } else { 1 },
+    clashing: if verdict.clashing_lanes.is_empty() { 0 } else { 1 },
+    bright_or_late: if verdict.is_too_bright or verdict.runs_late { 1 } else { 0 },
+  }
+
+  @known[(row, start)] = faults
+  faults
+}

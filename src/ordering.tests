@@ -1,0 +1,75 @@
+import ./plan { Place, Plan, Slot, Telescope }
+import ./samples { hilltop }
+import ./skyline { Skyline }
+
+// Counts a lane's faults from its schedule, the most serious first.
+fn faults_in(sample: Plan, lane: Size) -> List<Int> {
+  verdicts = Schedule.of(sample).verdicts[lane]
+  [
+    verdicts.count(each => each.hidden_at is not none),
+    verdicts.count(each => not each.clashing_lanes.is_empty()),
+    verdicts.count(each => each.is_too_bright or each.runs_late),
+    verdicts.count(each => each.repeats_kind),
+  ]
+}
+
+fn ordered(take sample: Plan, lane: Size) -> Plan {
+  sample.reorder(lane, best_order(Schedule.of(sample), lane))
+  sample
+}
+
+// Tries every order of the slots from this row on.
+fn fewest_faults(sample: Plan, lane: Size, row: Size) -> List<Int> {
+  count = sample.telescopes[lane].slots.size
+  if row >= count { return faults_in(sample, lane) }
+
+  var results = List<List<Int>>()
+  for from in row..count {
+    var changed = copy sample
+    changed.move_slot(Place { lane, row: from }, Place { lane, row })
+    results.push(fewest_faults(changed, lane, row + 1))
+  }
+
+  results.sorted()[0]
+}
+
+// Adds a fourth telescope, whose slots are each an object's position and a length.
+fn with_lane(skyline: Str, picks: [(Int, Int)]) -> Plan {
+  var sample = hilltop()
+  sample.add_telescope(Telescope { name: "Fourth", skyline: Skyline.parse(skyline) })
+  for row, (index, minutes) in picks {
+    sample.insert_slot(
+      Place { lane: 3, row },
+      Slot { object: sample.objects.get(index)?.name, minutes },
+    )
+  }
+
+  sample
+}
+
+test "what's setting goes early, what's rising goes late, and the kinds alternate" {
+  expect faults_in(hilltop(), 0) == [2, 1, 0, 1]
+
+  // Once the Orion Nebula clears the oaks, it can't avoid the refractor's turn at it.
+  expect fewest_faults(hilltop(), 0, 0) == [0, 1, 0, 0]
+  expect faults_in(ordered(hilltop(), 0), 0) == [0, 1, 0, 0]
+}
+
+test "a lane with no faults is left alone" { expect ordered(hilltop(), 2) == hilltop() }
+
+test "a short lane gets the best of all its orders" (picks: [(u8, u8); 4], from: u8, top: u8) {
+  sample = with_lane(
+    "all 10, {from}-{Int(from) + 90} {top % 60}",
+    picks.map(((index, minutes)) => (Int(index % 13), Int(minutes % 50) + 5)),
+  )
+
+  expect faults_in(ordered(sample, 3), 3) == fewest_faults(sample, 3, 0)
+}
+
+test "a long lane that's the wrong way round is put right" {
+  // Albireo and M15 set early, so they start at the end. The Orion Nebula rises late.
+  indexes = [8, 8, 3, 11, 11, 10, 10, 9, 9, 7, 6, 5, 2, 2, 0, 0, 4, 4, 1, 1]
+  sample = with_lane("all 10, oaks 60-130 30", indexes.map(index => (index, 7)))
+  expect faults_in(sample, 3)[0] >= 6
+  expect faults_in(ordered(sample, 3), 3) == [0, 0, 0, 0]
+}
