@@ -2,6 +2,7 @@
 import extra/term_ui as ui
 import extra/tui { Run }
 import ./cards
+import ./chart
 import ./lanes
 import ./plan { Place }
 import ./planner { Direction, Planner }
@@ -12,10 +13,25 @@ import ./warnings
 // The details keep this height unless they need more, so that the screen doesn't jump.
 const detail_rows = 4
 
+// On a screen with fewer rows than this, the lanes get the chart's room.
+const fewest_rows_for_chart = 20
+
 pub fn show(planner: Planner) {
-  header(planner.schedule)
-  ui.canvas((edit frame) => lanes.draw(edit frame, planner.schedule, planner.cursor))
-  if planner.selected_slot() is not none { details(planner.schedule, planner.cursor) }
+  (schedule, cursor) = (planner.schedule, planner.cursor)
+  ui.with_size((_, rows) => {
+    header(schedule)
+    ui.canvas((edit frame) => lanes.draw(edit frame, schedule, cursor))
+    if rows >= fewest_rows_for_chart and planner.selected_telescope() is some(telescope) {
+      booking = schedule.bookings[cursor.lane].get(cursor.row)
+
+      // The sky takes a multiple of three rows, which puts 30° and 60° at the top of a row.
+      ui.canvas(height: :fixed((rows - 8) / 6 * 3 + 1), (edit frame) => {
+        chart.draw(edit frame, telescope.skyline, schedule.night, booking)
+      })
+    }
+
+    if planner.selected_slot() is not none { details(schedule, cursor) }
+  })
 }
 
 fn header(schedule: Schedule) {

@@ -25,12 +25,15 @@ spec fn is_beside(obstacle: Obstacle, bearing: Int) -> Bool {
   bearing < obstacle.from * 100 or bearing > obstacle.to * 100
 }
 
+pub fn Obstacle.width(self) -> Int {
+  (if @from < @to { @to } else { @to + 360 }) - @from
+}
+
 fn Obstacle.hides(self, position: Position) -> Bool {
   claim result == (position.height <= @top * 100 and not is_beside(self, position.bearing))
 
-  width = (if @from < @to { @to } else { @to + 360 }) - @from
   past_left_edge = (position.bearing - @from * hundredths_per_degree).floor_mod(full_turn)
-  past_left_edge <= width * hundredths_per_degree
+  past_left_edge <= @width() * hundredths_per_degree
     and position.height <= @top * hundredths_per_degree
 }
 

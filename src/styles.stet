@@ -8,6 +8,8 @@ pub const muted = Style { dim: true }
 pub const good = Style { color: :green }
 pub const bad = Style { color: :red, bold: true }
 pub const accent = Style { color: :cyan, bold: true }
+pub const trees = Style { color: :numbered(22) }
+pub const tree_names = Style { color: :white, background: trees.color }
 
 pub table of_concern(concern: Concern) -> Style {
   :hidden                       => bad
