@@ -5,7 +5,7 @@ import ./plan { Place, Plan }
 import ./planner { Planner }
 import ./site { Site }
 
-pub type Screen = board | objects
+pub type Screen = board | objects | cards | help
 
 pub data App {
   // There's no plan until the site has been entered.
@@ -79,9 +79,12 @@ fn App.set_object(edit self, index: Size?, form: Form) {
   var changed = copy current.plan()
   entered = form.read_object(all_but(index, changed.objects.map(each => each.name)))
   if index is some(existing) {
+    // allow(slow-guard): working out the schedule again costs far more.
     changed.set_object(existing, entered)
   } else {
     @selected_object = changed.objects.size
+
+    // allow(slow-guard): as above.
     changed.add_object(entered)
   }
 

@@ -72,7 +72,6 @@ pub fn Plan.remove_telescope(edit self, lane: Size) {
 }
 
 pub fn Plan.add_object(edit self, take entered: SkyObject) {
-  // allow(slow-guard): working out the schedule again costs far more.
   require @objects.all(object => object.name != entered.name)
 
   @objects.push(entered)

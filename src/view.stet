@@ -2,8 +2,10 @@
 import extra/term_ui as ui
 import ./app { App }
 import ./board
+import ./card_screen
 import ./form_dialog
 import ./forms { Form }
+import ./help
 import ./object_list
 import ./styles
 
@@ -18,6 +20,8 @@ pub fn show(edit state: App) {
   match state.screen {
     :board => show_board(edit state)
     :objects => show_objects(edit state)
+    :cards => show_cards(edit state)
+    :help => show_help(edit state)
   }
 
   form_dialog.show(edit state)
@@ -29,12 +33,17 @@ pub fn show(edit state: App) {
 fn show_board(edit state: App) {
   edit planner = state.planner else return
   board.show(planner)
-  footer(state.notice, "←↓↑→ select  Shift+←↓↑→ move  +/- length  a add  o order  u undo  q quit")
+  footer(
+    state.notice,
+    "Shift-arrows move  a add  o order  t telescope  c cards  u undo  ? help  q quit",
+  )
   board.handle_keys(edit planner)
+  if ui.is_pressed(:char('?')) { state.screen = :help }
   if ui.is_pressed(:char('a')) { state.screen = :objects }
   if ui.is_pressed(:char('s')) { state.form = Form.for_site(planner.plan().site) }
   if ui.is_pressed(:char('n')) { state.form = Form.for_new_telescope() }
   if planner.selected_telescope() is some(telescope) {
+    if ui.is_pressed(:char('c')) { state.screen = :cards }
     if ui.is_pressed(:char('t')) {
       state.form = Form.for_telescope(planner.cursor.lane, telescope)
     }
@@ -71,8 +80,25 @@ fn show_objects(edit state: App) {
   if ui.is_pressed(:char('r')) { planner.redo() }
   if ui.is_pressed(:char('x')) { state.remove_selected_object() }
   if ui.is_pressed(:char('n')) { state.form = Form.for_new_object() }
-  if ui.is_pressed(:escape) or ui.is_pressed(:char('q')) { state.screen = :board }
+  if is_leaving() { state.screen = :board }
 }
+
+fn show_cards(edit state: App) {
+  edit planner = state.planner else return
+  card_screen.show(planner.schedule, planner.cursor.lane)
+  footer(state.notice, "←→ other cards  ↑↓ scroll  Esc back  To print them: lineup FILE --cards")
+  if ui.is_pressed(:left) or ui.is_pressed(:char('h')) { planner.move_cursor(:left) }
+  if ui.is_pressed(:right) or ui.is_pressed(:char('l')) { planner.move_cursor(:right) }
+  if is_leaving() { state.screen = :board }
+}
+
+fn show_help(edit state: App) {
+  help.show()
+  footer(state.notice, "Esc back")
+  if is_leaving() { state.screen = :board }
+}
+
+fn is_leaving() -> Bool { ui.is_pressed(:escape) or ui.is_pressed(:char('q')) }
 
 fn footer(notice: Str, keys: Str) {
   if notice.is_empty() { return ui.label(" {keys}", style: styles.muted) }

@@ -175,3 +175,21 @@ test "O orders every lane, as one step to undo" {
   expect screen.contains("16/16 approved") and not screen.contains("clashing")
   expect screen_after("lJJOu") == screen_after("lJJ")
 }
+
+test "c shows a telescope's card with its warnings, and the arrows show the others" {
+  screen = screen_after("c")
+  expect screen.contains("18:15-18:40  Saturn (planet)")
+  expect screen.contains("NOT APPROVED: it's behind the oaks at 18:40")
+  expect screen_after("c\x1b[F").contains("Next: pack up.")
+  expect screen_after("c\x1b[F\x1b[C").contains("18:15-18:30  Albireo (double)")
+}
+
+test "a card follows the latest change" {
+  expect screen_after("Jc").contains("18:40-19:05  Saturn (planet)")
+}
+
+test "? explains the keys and the marks" {
+  screen = screen_after("?")
+  expect screen.contains("undo, redo") and screen.contains("its path in this slot")
+  expect screen_after("?q") == screen_after("")
+}
