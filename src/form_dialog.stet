@@ -10,7 +10,7 @@ pub fn show(edit state: App) {
   edit form = state.form else return
   fields = form.values.keys()
   var is_submitted = false, is_canceled = false
-  ui.dialog("form", copy form.title, width: :fixed(76), () => {
+  ui.dialog("form", copy form.title, width: :fixed(80), () => {
     for index, field in fields {
       var is_entered = false
       ui.row(() => {

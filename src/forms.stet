@@ -8,7 +8,7 @@ import ./site { ClockTime, PartyDate, Site }
 import ./skyline { Skyline }
 
 pub table Field   | label: Str        | hint: Str {
-  name            | "Name"            | "Anything but blank."
+  name            | "Name"            | "What the screen and the cards call it."
   latitude        | "Latitude"        | "Such as 40.01 N, or -33 52 08."
   longitude       | "Longitude"       | "With its side or its sign, such as 105.27 W or +13.4."
   time_zone       | "Time zone"       | "Such as America/Denver, or just Denver."
