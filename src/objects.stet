@@ -37,11 +37,14 @@ pub fn SkyObject.position(self, night: Night, minute: Int) -> Position {
 const same_within_arcseconds = 360
 const same_within_seconds = 30
 
-// Goes by coordinates, so that M42 and the Orion Nebula count as one object.
+// Goes by coordinates, so that M42 and the Orion Nebula count as one object. There's only one
+// Moon, though it may be entered twice because it moves.
 pub fn SkyObject.is_same_as(self, other: SkyObject) -> Bool {
   claim if @right_ascension == other.right_ascension and @declination == other.declination {
     result
   }
+
+  if @kind is :moon and other.kind is :moon { return true }
 
   seconds_apart = (@right_ascension.seconds - other.right_ascension.seconds).abs()
   min(seconds_apart, 86_400 - seconds_apart) <= same_within_seconds

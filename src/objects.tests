@@ -19,3 +19,8 @@ test "close neighbors are different objects" {
   expect not at("9 55 33", "69 03 55").is_same_as(at("9 55 52", "69 40 47"))  // M81 and M82
   expect not at("2 19 00", "57 08").is_same_as(at("2 22 00", "57 08"))        // The Double Cluster
 }
+
+test "the Moon is one object, wherever it was entered" {
+  early = SkyObject { ..at("21 00", "-17"), kind: :moon }
+  expect early.is_same_as(SkyObject { ..at("21 06", "-16 30"), kind: :moon })
+}
