@@ -12,3 +12,18 @@
 5. Moving or ordering objects never loses one, repeats one or changes how long it's shown.
 6. A volunteer's card points to where the object really is, and never hides a warning.
 7. My plan isn't lost, whether the program is stopped, the disk is full or the file is open twice.
+
+## Other rules
+- Touching a skyline isn't clearing it, and an obstacle's edges are part of it. Refraction, which would lift a low object by up to half a degree, is ignored.
+- A telescope's form needs a skyline. A view with nothing in the way is `all 0`.
+- Two entries are the same object if they're within 6′ of declination and 30 s of right ascension, or if both are of the kind `moon`. Their names don't matter.
+- One telescope may take up an object in the minute when another leaves it.
+- Only the skyline decides approval. Clashes, twilight, lateness and lack of variety are flagged beside it. No warning stops a change or keeps a slot off its card.
+- The sky is too bright for the Moon until the Sun has set, for a planet until it's 3° down, for a star, a double or `other` until it's 6° down, and for the rest until it's 12° down.
+- Variety means that an object isn't of the same kind as the last one in its lane, even across a break.
+- Ordering keeps each slot in its lane, and moves breaks like any other slot. It prefers the fewest hidden objects, then the fewest clashes, then the fewest slots that are too bright or late, then the fewest repeated kinds, and then the fewest moves.
+- A slot lasts from a minute to a day, and includes the time to swing the telescope. A new one is as long as the one before it, or 15 minutes in an empty lane.
+- The date is the day when the party opens, from 1900 to 2199. It closes the next day unless its closing time is later than its opening time. A time that the clocks show twice means the first, and one that they skip means the moment when they jump.
+- A longitude needs its sign or its side, and a right ascension that's a single number needs `h` or `d`, so that neither is misread.
+- The forms refuse a second object or telescope with the same name, in any case. An object can't be removed while it's in a lane.
+- If the file can't be written, or something else has changed it, the screen says NOT SAVED and the file is left alone. If that's still so at the end, the plan is printed and the exit code is 1. A file that can't be read as a plan is never overwritten.
