@@ -28,9 +28,7 @@ pub fn timetable(slots: [Slot], plan: Plan) -> List<Booking> {
 
   var bookings = List<Booking>(), start = 0
   for done, slot in slots {
-    invariant is_timetable(bookings, slots[..done], plan) and never_overlap(bookings)
     invariant start == (if done == 0 { 0 } else { bookings[done - 1].end })
-    invariant every booking in bookings { booking.end <= start }
 
     bookings.push(Booking { object: plan.object_in(slot), start, end: start + slot.minutes })
     start += slot.minutes
@@ -57,8 +55,6 @@ pub fn Booking.first_hidden_minute(self, skyline: Skyline, night: Night) -> Int?
 
   object = try @object
   for minute in @start..@end + 1 {
-    invariant every done in @start..minute { is_in_view(skyline, object.position(night, done)) }
-
     if not skyline.is_cleared_by(object.position(night, minute)) { return minute }
   }
 

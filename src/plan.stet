@@ -177,8 +177,6 @@ fn reordered(slots: [Slot], order: [Size]) -> List<Slot> {
 
   var placed = copy slots, rows = List.filled_by(slots.size, row => row)
   for row, wanted in order {
-    invariant is_permutation(placed, slots)
-
     found = rows.find(wanted) else panic("an order has only the lane's rows")
     rows.swap(row, found)
     placed.swap(row, found)

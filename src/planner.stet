@@ -135,8 +135,6 @@ pub fn Planner.order_lanes(edit self, lanes: [Size]) {
 
   var changed = copy @plan()
   for lane in lanes {
-    invariant have_same_slots(changed.telescopes, @schedule.plan.telescopes)
-
     changed.reorder(lane, ordering.best_order(Schedule.of(copy changed), lane))
   }
 

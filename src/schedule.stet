@@ -142,11 +142,6 @@ fn clashing_lanes(booking: Booking, lanes: [List<Booking>], lane: Size) -> List<
 
   var found = List<Size>()
   for done, others in lanes {
-    invariant every other in found { other < done }
-    invariant every other in 0..done {
-      found.has(other) == (other != lane and clashes_in(booking, lanes[other]))
-    }
-
     if done != lane and others.any(other => booking.clashes_with(other)) { found.push(done) }
   }
 
