@@ -43,7 +43,7 @@ A skyline is a list of obstacles, as in `all 10, oaks 60-120 35, gym roof NW-NE 
 ## What's proved
 - An object is approved exactly when its computed position is above the horizon, and above or beside each of that telescope's obstacles, at every minute of its slot.
 - Slots in one lane never overlap. They run back to back from the opening, each for its own length.
-- A slot is flagged with each other telescope that shows the same object at the same time. Objects with the same coordinates always count as the same.
+- If two telescopes show the same coordinates in the same minute, both slots are flagged. Matching one object across slightly different coordinates is only tested.
 - A schedule's times, approvals and clashes are always those of the plan that it holds.
 - Moving a slot or ordering a lane never loses, repeats or resizes a slot.
 

@@ -2,7 +2,7 @@
 // which works out the whole schedule again.
 import ./ordering
 import ./objects { Name }
-import ./plan { Minutes, Place, Plan, Slot, Telescope, have_same_slots }
+import ./plan { Minutes, Place, Plan, Slot, Telescope, copies, have_same_slots }
 import ./schedule { Schedule }
 
 pub table Direction | lanes: Int | rows: Int {
@@ -79,6 +79,10 @@ pub fn Planner.redo(edit self) {
 
 // Carries the selected slot one step, and the cursor with it. At an edge it stays where it is.
 pub fn Planner.move_slot(edit self, direction: Direction) {
+  claim every slot: Slot {
+    copies(@schedule.plan.telescopes, slot) == copies(old @schedule.plan.telescopes, slot)
+  }
+
   if @selected_slot() is none { return }
 
   lane = Size.of(@cursor.lane + direction.lanes) else return
