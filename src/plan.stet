@@ -21,6 +21,8 @@ pub data Telescope is Json {
   slots: List<Slot> = [],
 }
 
+// Give these claims no message. With one, stet can't compare a changed Plan with the layout in
+// saved/, so `from_json` puts them into words instead.
 pub type Plan {
   pub readonly site: Site,
   pub readonly objects: List<SkyObject> = [],
@@ -29,14 +31,12 @@ pub type Plan {
   // allow(slow-guard): a club lists tens of objects, in a file of its own.
   claim every i in 0..@objects.size {
     every j in 0..i { @objects[i].name != @objects[j].name }
-  },
-    "two objects have the same name"
+  }
 
   // allow(slow-guard): a night has room for hundreds of slots at most.
   claim every telescope in @telescopes {
     every slot in telescope.slots { is_known(slot, @objects) }
-  },
-    "a slot names an object that isn't listed"
+  }
 
 pub Plan is Json { is_saved = true }
 
@@ -47,7 +47,28 @@ pub fn is_known(slot: Slot, objects: [SkyObject]) -> Bool {
 pub fn Plan.new(take site: Site) -> Plan { Plan { site } }
 
 // An unknown field is refused, because the next save would drop it.
-pub fn Plan.from_json(bytes: [u8]) -> Plan { json.decode_saved<Plan>(bytes) }
+pub fn Plan.from_json(bytes: [u8]) -> Plan {
+  json.decode_saved<Plan>(bytes) catch e {
+    if e.path.is_empty() and broken_claim(bytes) is some(reason) { fail json.Error { ..e, reason } }
+    fail e
+  }
+}
+
+// The parts of a file that Plan's claims are about, read without testing those claims.
+data Unchecked is Json { objects: List<SkyObject> = [], telescopes: List<Telescope> = [] }
+
+fn broken_claim(bytes: [u8]) -> LogLine? {
+  Unchecked { objects, telescopes } = json.decode<Unchecked>(bytes) catch _ { return none }
+  if Set.of(objects.map(object => object.name)).size < objects.size {
+    return "two objects have the same name"
+  }
+
+  if telescopes.any(telescope => telescope.slots.any(slot => not is_known(slot, objects))) {
+    return "a slot names an object that isn't listed"
+  }
+
+  none
+}
 
 pub fn Plan.to_json(self) -> Text { json.pretty(json.encode(self)) + "\n" }
 

@@ -22,3 +22,14 @@ test "a file that was edited wrongly is refused" {
 
   expect Plan.from_json(hilltop_json_with(before, after)) fails json.Error { .. }
 }
+
+fn refusal(before: Str, after: Str) -> Text {
+  _ = Plan.from_json(hilltop_json_with(before, after)) catch e { return "{e}" }
+  "it was read"
+}
+
+test "a file that breaks one of a plan's rules is told which" {
+  expect refusal("M37", "M15") == "two objects have the same name"
+  expect refusal(`"object": "M15"`, `"object": "M16"`) == "a slot names an object that isn't listed"
+  expect refusal(`"site"`, `"colour": 1, "site"`).contains("isn't known to this version")
+}
