@@ -1,5 +1,5 @@
 // Gives each slot in a lane its time, and says whether its object is in view for all of it.
-import ./objects { SkyObject }
+import ./objects { SkyObject, are_one_object }
 import ./plan { Plan, Slot }
 import ./site { Night }
 import ./skyline { Skyline, is_in_view }
@@ -61,8 +61,18 @@ pub fn Booking.first_hidden_minute(self, skyline: Skyline, night: Night) -> Int?
   none
 }
 
+// They have one object, and a minute in common.
+pub spec fn show_one_object_at_once(a: Booking, b: Booking) -> Bool {
+  max(a.start, b.start) < min(a.end, b.end)
+    and a.object is some(first)
+    and b.object is some(second)
+    and are_one_object(first, second)
+}
+
 // One telescope may take up an object in the minute when another leaves it.
 pub fn Booking.clashes_with(self, other: Booking) -> Bool {
+  claim result == show_one_object_at_once(self, other)
+
   @start < other.end
     and other.start < @end
     and @object is some(mine)

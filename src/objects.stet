@@ -33,6 +33,16 @@ pub fn SkyObject.position(self, night: Night, minute: Int) -> Position {
   night.observer.locate(@right_ascension, @declination, night.moment(minute))
 }
 
+// **Same object.** Both are the Moon, or they're within 6′ of declination and 30 s of right
+// ascension, which wraps at 24h. The limits are those of NOTES.md, and not the constants below.
+pub spec fn are_one_object(a: SkyObject, b: SkyObject) -> Bool {
+  if a.kind is :moon and b.kind is :moon { return true }
+
+  north = a.declination.arcseconds - b.declination.arcseconds
+  east = a.right_ascension.seconds - b.right_ascension.seconds
+  -6 * 60 <= north <= 6 * 60 and any days in -1..=1 { -30 <= east + days * 24 * 60 * 60 <= 30 }
+}
+
 // Catalogs differ by a few arcminutes about the middle of a large object.
 const same_within_arcseconds = 360
 const same_within_seconds = 30
@@ -40,6 +50,7 @@ const same_within_seconds = 30
 // Goes by coordinates, so that M42 and the Orion Nebula count as one object. There's only one
 // Moon, though it may be entered twice because it moves.
 pub fn SkyObject.is_same_as(self, other: SkyObject) -> Bool {
+  claim result == are_one_object(self, other)
   claim if @right_ascension == other.right_ascension and @declination == other.declination {
     result
   }

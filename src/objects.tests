@@ -15,6 +15,19 @@ test "an object is the same on both sides of 0h" {
   expect at("23 59 50", "10").is_same_as(at("0 00 10", "10"))
 }
 
+test "entries 6′ and 30 s apart are the same object, and any further apart aren't" {
+  middle = at("12 00 00", "20 00 00")
+  expect middle.is_same_as(at(each("11 59 30", "12 00 30"), each("19 54 00", "20 06 00")))
+  expect not middle.is_same_as(at(each("11 59 29", "12 00 31"), "20 00 00"))
+  expect not middle.is_same_as(at("12 00 00", each("19 53 59", "20 06 01")))
+}
+
+test "the limits are the same across 0h and the equator" {
+  expect at("23 59 45", "-0 03").is_same_as(at("0 00 15", "+0 03"))
+  expect not at("23 59 45", "-0 03").is_same_as(at("0 00 16", "+0 03"))
+  expect not at("23 59 45", "-0 03").is_same_as(at("0 00 15", "+0 03 01"))
+}
+
 test "close neighbors are different objects" {
   expect not at("9 55 33", "69 03 55").is_same_as(at("9 55 52", "69 40 47"))  // M81 and M82
   expect not at("2 19 00", "57 08").is_same_as(at("2 22 00", "57 08"))        // The Double Cluster
@@ -23,4 +36,10 @@ test "close neighbors are different objects" {
 test "the Moon is one object, wherever it was entered" {
   early = SkyObject { ..at("21 00", "-17"), kind: :moon }
   expect early.is_same_as(SkyObject { ..at("21 06", "-16 30"), kind: :moon })
+}
+
+test "two planets aren't one object, and nor are the Moon and a star" {
+  (here, there) = (at("21 00", "-17"), at("21 06", "-16 30"))
+  expect not SkyObject { ..here, kind: :planet }.is_same_as(SkyObject { ..there, kind: :planet })
+  expect not SkyObject { ..here, kind: :moon }.is_same_as(SkyObject { ..there, kind: :star })
 }

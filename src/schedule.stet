@@ -1,7 +1,9 @@
 // A plan, together with the time of each slot and what's wrong with it. The screen and the cards
 // are drawn from this alone, and the only way to get one is to work it out from a whole plan.
-import ./bookings { Booking, is_timetable, never_overlap, stays_in_view, timetable }
-import ./objects { Kind }
+import ./bookings {
+  Booking, is_timetable, never_overlap, show_one_object_at_once, stays_in_view, timetable,
+}
+import ./objects { Kind, are_one_object }
 import ./plan { Plan }
 import ./site { Night }
 import ./sky
@@ -66,7 +68,7 @@ spec fn is_right(
 }
 
 spec fn clashes_in(booking: Booking, lane: [Booking]) -> Bool {
-  any other in lane { booking.clashes_with(other) }
+  any other in lane { show_one_object_at_once(booking, other) }
 }
 
 pub fn Schedule.of(take plan: Plan) -> Schedule {
@@ -170,7 +172,8 @@ pub fn Schedule.is_approved(self, lane: Size, row: Size) -> Bool {
   @bookings[lane][row].object is not none and @verdicts[lane][row].hidden_at is none
 }
 
-// **Clashes.** If there's a minute when two telescopes point at the same place, both are flagged.
+// **Clashes.** If there's a minute when two telescopes point at the same place, or at two entries
+// for one object, both are flagged.
 pub proof fn shared_minute_is_flagged(
   schedule: Schedule,
   a: Size,
@@ -186,8 +189,9 @@ pub proof fn shared_minute_is_flagged(
 
   claim if schedule.bookings[a][a_row].object is some(mine)
       and schedule.bookings[b][b_row].object is some(theirs)
-      and mine.right_ascension == theirs.right_ascension
-      and mine.declination == theirs.declination {
+      and (are_one_object(mine, theirs)
+        or (mine.right_ascension, mine.declination)
+          == (theirs.right_ascension, theirs.declination)) {
     schedule.verdicts[a][a_row].clashing_lanes.has(b)
       and schedule.verdicts[b][b_row].clashing_lanes.has(a)
   }
