@@ -39,6 +39,8 @@ pub fn timetable(slots: [Slot], plan: Plan) -> List<Booking> {
 
 // The minute when the booking ends counts too, since the object has to last until then.
 pub spec fn stays_in_view(booking: Booking, skyline: Skyline, night: Night) -> Bool {
+  opaque
+
   booking.object is some(object) and every minute in booking.start..=booking.end {
     is_in_view(skyline, object.position(night, minute))
   }

@@ -48,13 +48,22 @@ spec fn are_right(
   night: Night,
 ) -> Bool {
   verdicts.size == lanes[lane].size and every row in 0..verdicts.size {
-    is_right(verdicts[row], lanes[lane][row], lanes, lane, skyline, night)
+    is_right(
+      verdicts[row],
+      lanes[lane][row],
+      kind_before(lanes[lane], row),
+      lanes,
+      lane,
+      skyline,
+      night,
+    )
   }
 }
 
 spec fn is_right(
   verdict: Verdict,
   booking: Booking,
+  last_kind: Kind?,
   lanes: [List<Booking>],
   lane: Int,
   skyline: Skyline,
@@ -62,9 +71,47 @@ spec fn is_right(
 ) -> Bool {
   (booking.object is not none and verdict.hidden_at is none)
       == stays_in_view(booking, skyline, night)
-    and every other in 0..lanes.size {
-      verdict.clashing_lanes.has(other) == (other != lane and clashes_in(booking, lanes[other]))
-    }
+    and verdict.hidden_at == booking.first_hidden_minute(skyline, night)
+    and are_clashing_lanes(verdict.clashing_lanes, booking, lanes, lane)
+    and verdict.is_too_bright == meets_bright_sky(booking, night)
+    and verdict.runs_late == (booking.end > night.length)
+    and verdict.repeats_kind == (booking.object is some(object) and last_kind == object.kind)
+}
+
+spec fn are_clashing_lanes(
+  found: [Size],
+  booking: Booking,
+  lanes: [List<Booking>],
+  lane: Int,
+) -> Bool {
+  (every other in found { other < lanes.size }) and every other in 0..lanes.size {
+    found.has(other) == (other != lane and clashes_in(booking, lanes[other]))
+  }
+}
+
+// **Too bright.** At some minute of the slot, the Sun isn't as far down as its object needs.
+pub spec fn meets_bright_sky(booking: Booking, night: Night) -> Bool {
+  opaque
+
+  booking.object is some(object) and any minute in booking.start..=booking.end {
+    night.observer.locate_sun(night.moment(minute)).height >= -100 * degrees_down(object.kind)
+  }
+}
+
+// These are the limits of NOTES.md, and not those in the table of kinds.
+spec fn degrees_down(kind: Kind) -> Int {
+  match kind {
+    :moon => 0
+    :planet => 3
+    :star | :double | :other => 6
+    else => 12
+  }
+}
+
+// The kind of the last object above this row, whatever breaks come between.
+pub spec fn kind_before(lane: [Booking], row: Int) -> Kind? {
+  if row <= 0 or row > lane.size { return none }
+  if lane[row - 1].object is some(object) { object.kind } else { kind_before(lane, row - 1) }
 }
 
 spec fn clashes_in(booking: Booking, lane: [Booking]) -> Bool {
@@ -85,16 +132,10 @@ pub fn Schedule.of(take plan: Plan) -> Schedule {
     lanes.push(timetable(telescope.slots, plan))
   }
 
-  var verdicts = List<List<Verdict>>()
-  for done, telescope in plan.telescopes {
-    invariant verdicts.size == done
-    invariant every lane in 0..done {
-      are_right(verdicts[lane], lanes, lane, plan.telescopes[lane].skyline, night)
-    }
-
-    verdicts.push(judge_lane(lanes, done, telescope.skyline, night))
-  }
-
+  verdicts = List.filled_by(
+    lanes.size,
+    lane => judge_lane(lanes, lane, plan.telescopes[lane].skyline, night),
+  )
   Schedule { plan, night, bookings: lanes, verdicts }
 }
 
@@ -103,18 +144,25 @@ fn judge_lane(lanes: [List<Booking>], lane: Size, skyline: Skyline, night: Night
 
   claim are_right(result, lanes, lane, skyline, night)
 
-  var verdicts = List<Verdict>(), last_kind: Kind? = none
-  for done, booking in lanes[lane] {
-    invariant verdicts.size == done
-    invariant every row in 0..done {
-      is_right(verdicts[row], lanes[lane][row], lanes, lane, skyline, night)
-    }
+  List.filled_by(
+    lanes[lane].size,
+    row => judge(lanes[lane][row], last_kind_above(lanes[lane], row), lanes, lane, skyline, night),
+  )
+}
 
-    verdicts.push(judge(booking, last_kind, lanes, lane, skyline, night))
-    last_kind = booking.object?.kind else last_kind  // A break doesn't count as variety.
+// A break doesn't count as variety.
+fn last_kind_above(lane: [Booking], row: Size) -> Kind? {
+  require row <= lane.size
+
+  claim result == kind_before(lane, row)
+
+  for above in reverse 0..row {
+    invariant kind_before(lane, above) == kind_before(lane, row)
+
+    if lane[above].object is some(object) { return object.kind }
   }
 
-  verdicts
+  none
 }
 
 // `last_kind` is the kind of the object that this lane shows before this one.
@@ -126,7 +174,7 @@ pub fn judge(
   skyline: Skyline,
   night: Night,
 ) -> Verdict {
-  claim is_right(result, booking, lanes, lane, skyline, night)
+  claim is_right(result, booking, last_kind, lanes, lane, skyline, night)
 
   Verdict {
     hidden_at: booking.first_hidden_minute(skyline, night),
@@ -138,9 +186,7 @@ pub fn judge(
 }
 
 fn clashing_lanes(booking: Booking, lanes: [List<Booking>], lane: Size) -> List<Size> {
-  claim every other in 0..lanes.size {
-    result.has(other) == (other != lane and clashes_in(booking, lanes[other]))
-  }
+  claim are_clashing_lanes(result, booking, lanes, lane)
 
   var found = List<Size>()
   for done, others in lanes {
@@ -153,6 +199,8 @@ fn clashing_lanes(booking: Booking, lanes: [List<Booking>], lane: Size) -> List<
 pub fn repeats(last_kind: Kind?, kind: Kind?) -> Bool { kind is not none and kind == last_kind }
 
 fn is_too_bright(booking: Booking, night: Night) -> Bool {
+  claim result == meets_bright_sky(booking, night)
+
   object = booking.object else return false
   for minute in booking.start..=booking.end {
     sun = night.observer.locate_sun(night.moment(minute))

@@ -1,3 +1,4 @@
+import ./objects { SkyObject }
 import ./samples { hilltop, schedule_with }
 
 // Returns the lane and row of each slot whose verdict passes the test.
@@ -43,6 +44,34 @@ test "in twilight a planet shows well, and a nebula doesn't" {
   expect Schedule.of(hilltop()).places(verdict => verdict.is_too_bright) == []
   expect schedule_with("18:15", "17:15").places(verdict => verdict.is_too_bright)
     == [(0, 1), (1, 0), (1, 1), (2, 0)]
+}
+
+fn is_bright_for(kind: Kind, start: Int, end: Int) -> Bool {
+  sample = hilltop()
+  booking = Booking { object: SkyObject { ..sample.objects[0], kind }, start, end }
+  is_too_bright(booking, Night.at(sample.site))
+}
+
+// These minutes were worked out separately. The party opens at 18:15, so 724 is 06:19.
+test "a slot that runs into dawn is too bright, even if that's only in its last minute" {
+  (kinds, dawn): (List<Kind>, Int) = each(
+    ([:cluster, :globular, :nebula, :galaxy, :comet], 724),
+    ([:star, :double, :other], 758),
+    ([:planet], 775),
+    ([:moon], 793),
+  )
+
+  for kind in kinds {
+    expect is_bright_for(kind, 700, dawn) and not is_bright_for(kind, 700, dawn - 1)
+  }
+}
+
+test "a slot that starts in dusk is too bright, even if that's only in its first minute" {
+  expect is_bright_for(:galaxy, -18, 30) and not is_bright_for(:galaxy, -17, 30)
+}
+
+test "a slot that lasts through the day is too bright, though it starts and ends in the dark" {
+  expect is_bright_for(:galaxy, 0, 1440)
 }
 
 test "a slot runs late if it ends after closing" {
