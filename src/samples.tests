@@ -1,6 +1,7 @@
 // Plans for tests to start from.
-import ./plan { Plan }
+import ./plan { Place, Plan, Slot, Telescope }
 import ./schedule { Schedule }
+import ./skyline { Skyline }
 
 pub const hilltop_json: [u8] = embed "../examples/hilltop.json"
 
@@ -18,4 +19,22 @@ pub fn hilltop_json_with(before: Str, after: Str) -> List<u8> {
 
 pub fn schedule_with(before: Str, after: Str) -> Schedule {
   Schedule.of(Plan.from_json(hilltop_json_with(before, after)))
+}
+
+// Four telescopes under tall trees show Andromeda and then M81, in a ten-minute party before
+// sunset. So each lane's second slot has every warning that there is.
+pub fn all_wrong() -> Plan {
+  var plan = Plan.from_json(hilltop_json_with("18:15", "16:00").replace("20:45", "16:10")) catch e {
+    panic("{e}")
+  }
+
+  for _ in 0..3 { plan.remove_telescope(0) }
+  for lane, name in ["Ash", "Birch", "Cedar", "Dob"] {
+    skyline = Skyline.read("oaks all 89") else panic("not a skyline")
+    plan.add_telescope(Telescope { name, skyline })
+    plan.insert_slot(Place { lane, row: 0 }, Slot { object: "Andromeda", minutes: 10 })
+    plan.insert_slot(Place { lane, row: 1 }, Slot { object: "M81", minutes: 10 })
+  }
+
+  plan
 }

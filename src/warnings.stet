@@ -1,6 +1,7 @@
 // Puts a slot's verdict into words, which the screen and the cards share.
+import ./bookings { Booking }
 import ./objects { SkyObject }
-import ./schedule { Schedule }
+import ./schedule { Schedule, Verdict }
 import ./site { Night }
 import ./sky
 import ./skyline { Skyline }
@@ -20,6 +21,18 @@ pub Warning is Shown {
   fn text(self) -> Text { "{@concern.title}: {@detail}" }
 }
 
+// Whether this is among the things that are wrong with a slot. A Schedule's claims say when each
+// part of a verdict is true.
+pub spec fn applies(concern: Concern, booking: Booking, verdict: Verdict) -> Bool {
+  match concern {
+    :hidden => booking.object is not none and verdict.hidden_at is not none
+    :clash => verdict.clashing_lanes.size > 0
+    :bright => verdict.is_too_bright
+    :late => verdict.runs_late
+    :sameness => verdict.repeats_kind
+  }
+}
+
 // Returns what's wrong with a slot, the most serious first.
 pub fn concerns(schedule: Schedule, lane: Size, row: Size) -> List<Concern> {
   require lane < schedule.bookings.size, row < schedule.bookings[lane].size
@@ -27,6 +40,10 @@ pub fn concerns(schedule: Schedule, lane: Size, row: Size) -> List<Concern> {
   claim result.has(:hidden)
     == (schedule.bookings[lane][row].object is not none and not schedule.is_approved(lane, row))
   claim result.has(:clash) == (schedule.verdicts[lane][row].clashing_lanes.size > 0)
+  claim every concern: Concern {
+    result.has(concern)
+      == applies(concern, schedule.bookings[lane][row], schedule.verdicts[lane][row])
+  }
 
   verdict = schedule.verdicts[lane][row]
   is_break = schedule.bookings[lane][row].object is none
@@ -40,6 +57,23 @@ pub fn concerns(schedule: Schedule, lane: Size, row: Size) -> List<Concern> {
 }
 
 pub fn for_slot(schedule: Schedule, lane: Size, row: Size) -> List<Warning> {
+  require lane < schedule.bookings.size, row < schedule.bookings[lane].size
+
+  // **Every warning.** There's one for each thing that's wrong, and none for anything else.
+  claim every concern: Concern {
+    result.any(warning => warning.concern == concern)
+      == applies(concern, schedule.bookings[lane][row], schedule.verdicts[lane][row])
+  }
+
+  // **Every telescope.** A clash names each of the others.
+  claim every warning in result {
+    if warning.concern is :clash {
+      every other in schedule.verdicts[lane][row].clashing_lanes {
+        warning.detail.contains(schedule.plan.telescopes[other].name)
+      }
+    }
+  }
+
   concerns(schedule, lane, row)
     .map(concern => Warning { concern, detail: detail(concern, schedule, lane, row) })
 }

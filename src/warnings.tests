@@ -1,4 +1,4 @@
-import ./samples { hilltop, schedule_with }
+import ./samples { all_wrong, hilltop, schedule_with }
 
 fn texts(schedule: Schedule, lane: Size, row: Size) -> List<Text> {
   for_slot(schedule, lane, row).map(warning => "{warning}")
@@ -36,6 +36,26 @@ test "a slot gets each of its warnings" {
     == ["CLASH: also showing on 8-inch SCT", "Runs late: the party closes at 19:00"]
   expect texts(Schedule.of(hilltop()), 0, 4)
     == ["No variety: it's the same kind of object as the last one"]
+}
+
+test "a slot with everything wrong gets every warning, the most serious first" {
+  expect texts(Schedule.of(all_wrong()), 0, 1) == [
+    "NOT APPROVED: it's behind the oaks at 16:10",
+    "CLASH: also showing on Birch and Cedar and Dob",
+    "Too bright: it needs a darker sky",
+    "Runs late: the party closes at 16:10",
+    "No variety: it's the same kind of object as the last one",
+  ]
+}
+
+test "when three telescopes show one object, each is told of both the others" {
+  var sample = all_wrong()
+  sample.remove_telescope(3)
+  expect [0, 1, 2].map(lane => texts(Schedule.of(sample), lane, 0)[1]) == [
+    "CLASH: also showing on Birch and Cedar",
+    "CLASH: also showing on Ash and Cedar",
+    "CLASH: also showing on Ash and Birch",
+  ]
 }
 
 test "the times in view leave out what's behind an obstacle" {
