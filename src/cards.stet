@@ -4,7 +4,7 @@ import ./bookings { Booking }
 import ./schedule { Schedule }
 import ./site { Night }
 import ./sky { Position }
-import ./warnings { Concern }
+import ./warnings { Concern, Warning }
 
 pub type Emphasis = heading | plain | warning(Concern)
 
@@ -31,31 +31,54 @@ pub fn title(schedule: Schedule, lane: Size) -> Text {
 
 // Returns the card's slots, each followed by a blank line.
 pub fn lines(schedule: Schedule, lane: Size) -> List<Line> {
-  (bookings, night) = (schedule.bookings[lane], schedule.night)
-  if bookings.is_empty() { return [Line { text: "Nothing is lined up yet." }, Line {}] }
+  require lane < schedule.bookings.size
 
-  var card = List<Line>()
-  for row, booking in bookings {
-    card.push(Line {
-      times: "{night.clock(booking.start)}-{night.clock(booking.end)}",
-      text: if booking.object is some(object) {
-        "{object.name} ({object.kind.name})"
-      } else {
-        "Break"
-      },
-      emphasis: :heading,
-    })
-
-    for warning in warnings.for_slot(schedule, lane, row) {
-      card.push(Line { text: "{warning}", emphasis: :warning(warning.concern) })
-    }
-
-    for text in directions(booking, night) { card.push(Line { text }) }
-    card.push(Line { text: what_follows(bookings.get(row + 1), night) })
-    card.push(Line {})
+  // **No hidden warning.** A card has every warning of every slot.
+  claim every row in 0..schedule.bookings[lane].size {
+    every warning in warnings.for_slot(schedule, lane, row) { result.has(warning_line(warning)) }
   }
 
+  count = schedule.bookings[lane].size
+  if count == 0 { return [Line { text: "Nothing is lined up yet." }, Line {}] }
+
+  var card = List<Line>()
+  for row in 0..count { card.append(slot_lines(schedule, lane, row)) }
   card
+}
+
+fn slot_lines(schedule: Schedule, lane: Size, row: Size) -> List<Line> {
+  require lane < schedule.bookings.size, row < schedule.bookings[lane].size
+
+  // The warnings come straight after the heading.
+  claim every index, warning in warnings.for_slot(schedule, lane, row) {
+    result.get(1 + index) == warning_line(warning)
+  }
+
+  (bookings, night) = (schedule.bookings[lane], schedule.night)
+  var card: List<Line> = [heading(bookings[row], night)]
+  card.append(warnings.for_slot(schedule, lane, row).map(warning_line))
+  card.append(directions(bookings[row], night).map(text => Line { text }))
+  card.push(Line { text: what_follows(bookings.get(row + 1), night) })
+  card.push(Line {})
+  card
+}
+
+fn heading(booking: Booking, night: Night) -> Line {
+  Line {
+    times: "{night.clock(booking.start)}-{night.clock(booking.end)}",
+    text: if booking.object is some(object) {
+      "{object.name} ({object.kind.name})"
+    } else {
+      "Break"
+    },
+    emphasis: :heading,
+  }
+}
+
+pub fn warning_line(warning: Warning) -> Line {
+  claim result.text == "{warning.concern.title}: {warning.detail}"
+
+  Line { text: "{warning}", emphasis: :warning(warning.concern) }
 }
 
 fn directions(booking: Booking, night: Night) -> List<Text> {
@@ -80,18 +103,27 @@ fn what_follows(next: Booking?, night: Night) -> Text {
 
 // Returns every telescope's card as plain text. A form feed starts each on a page of its own.
 pub fn printout(schedule: Schedule) -> Text {
-  var pages = List<Text>()
-  for lane in 0..schedule.bookings.size {
-    var page: List<Text> = [
-      title(schedule, lane),
-      "{schedule.plan.site.name} · {schedule.night.heading()}",
-      "Bearings are clockwise from true north. A fist at arm's length is about 10°.",
-      "",
-    ]
+  claim every lane in 0..schedule.bookings.size { result.contains(page(schedule, lane)) }
 
-    for line in lines(schedule, lane) { page.push(line.times.pad_end(margin_width) + line.text) }
-    pages.push(page.map(text => printf.replace_control_chars(text.trim_end()) + "\n").join(""))
-  }
-
-  pages.join("\x0c")
+  List.filled_by(schedule.bookings.size, lane => page(schedule, lane)).join("\x0c")
 }
+
+fn page(schedule: Schedule, lane: Size) -> Text {
+  require lane < schedule.bookings.size
+
+  // No line of the card is left off the paper.
+  claim every line in lines(schedule, lane) { result.contains(printed(line)) }
+
+  top: List<Text> = [
+    title(schedule, lane),
+    "{schedule.plan.site.name} · {schedule.night.heading()}",
+    "Bearings are clockwise from true north. A fist at arm's length is about 10°.",
+    "",
+  ]
+
+  (top.map(text => safe_to_print(text)) + lines(schedule, lane).map(printed)).join("")
+}
+
+fn printed(line: Line) -> Text { safe_to_print(line.times.pad_end(margin_width) + line.text) }
+
+fn safe_to_print(text: Str) -> Text { printf.replace_control_chars(text.trim_end()) + "\n" }

@@ -1,4 +1,5 @@
-import ./samples { hilltop, schedule_with }
+import ./plan { Place }
+import ./samples { all_wrong, hilltop, schedule_with }
 
 fn pages(schedule: Schedule) -> List<Text> {
   printout(schedule).split('\x0c').map(page => copy page)
@@ -38,6 +39,30 @@ test "each warning is printed under its slot, and a clash on both cards" {
   expect printed[1].contains(
     "Andromeda (galaxy)\n             CLASH: also showing on 10-inch Dob\n"
   )
+}
+
+test "a slot with everything wrong has all five warnings on its card, and still says where to point" {
+  expect pages(Schedule.of(all_wrong()))[3].ends_with("""
+    16:10-16:20  M81 (galaxy)
+                 NOT APPROVED: it's behind the oaks at 16:10
+                 CLASH: also showing on Ash and Birch and Cedar
+                 Too bright: it needs a darker sky
+                 Runs late: the party closes at 16:10
+                 No variety: it's the same kind of object as the last one
+                 Point N 8°, 20° up. By 16:20: N 9°, 20° up.
+                 RA 09h55m33s, Dec +69°03'55"
+                 M82 is in the same low-power field.
+                 Next: pack up.
+
+
+    """)
+}
+
+test "a telescope with no volunteer and an empty lane still gets a card" {
+  var sample = all_wrong()
+  for _ in 0..2 { sample.remove_slot(Place { lane: 1, row: 0 }) }
+  printed_card = pages(Schedule.of(sample))[1]
+  expect printed_card.starts_with("Birch\n") and printed_card.contains("Nothing is lined up yet.")
 }
 
 test "a volunteer is never told to point up at something that has set" {

@@ -1,4 +1,4 @@
-import ./samples { hilltop }
+import ./samples { all_wrong, hilltop }
 
 // The program on a screen with no terminal.
 type Desk { app: App, session: ui.Session }
@@ -182,6 +182,36 @@ test "c shows a telescope's card with its warnings, and the arrows show the othe
   expect screen.contains("NOT APPROVED: it's behind the oaks at 18:40")
   expect screen_after("c\x1b[F").contains("Next: pack up.")
   expect screen_after("c\x1b[F\x1b[C").contains("18:15-18:30  Albireo (double)")
+}
+
+fn Desk.with_all_wrong(size: (Int, Int)) -> Desk {
+  Desk { app: App.new(all_wrong()), session: ui.Session.new(size) }
+}
+
+const every_warning: List<Text> = [
+  "NOT APPROVED: it's behind the oaks at 16:10",
+  "CLASH: also showing on Birch and Cedar and Dob",
+  "Too bright: it needs a darker sky",
+  "Runs late: the party closes at 16:10",
+  "No variety: it's the same kind of object as the last one",
+]
+
+test "the board and the card both show all of a slot's warnings" {
+  var desk = Desk.with_all_wrong((80, 24))
+  screen = desk.press(each("j", "c"))
+  for warning in every_warning { expect screen.contains(warning) }
+}
+
+test "a narrow card wraps its warnings, and doesn't cut them" {
+  var desk = Desk.with_all_wrong((40, 60))
+  words = desk.press("c").replace("│", " ").words().list().join(" ")
+  for warning in every_warning { expect words.contains(warning) }
+}
+
+test "a clash is marked in its lane and counted, whatever else is wrong with the slot" {
+  var desk = Desk.with_all_wrong((110, 24))
+  screen = desk.press("")
+  expect screen.count("16:10 ✗!M81") == 4 and screen.contains("0/8 approved 8 clashing")
 }
 
 test "a card follows the latest change" {
