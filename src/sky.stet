@@ -27,11 +27,27 @@ pub table CompassPoint | label: Str {
 pub fn CompassPoint.degrees(self) -> Int { Int(self) * 45 }
 
 pub fn Position.compass_point(self) -> CompassPoint {
+  claim is_within(result.degrees() * 100, @bearing, 2250)
+
   CompassPoint.all[(@bearing + full_turn / 16) / (full_turn / 8) % 8]
 }
 
-pub fn Position.bearing_degrees(self) -> Int { (@bearing + 50) / hundredths_per_degree % 360 }
-pub fn Position.height_degrees(self) -> Int { (@height + 50).floor_div(hundredths_per_degree) }
+pub fn Position.bearing_degrees(self) -> Int {
+  claim 0 <= result < 360 and is_within(result * 100, @bearing, 50)
+
+  (@bearing + 50) / hundredths_per_degree % 360
+}
+
+pub fn Position.height_degrees(self) -> Int {
+  claim -50 <= result * 100 - @height <= 50
+
+  (@height + 50).floor_div(hundredths_per_degree)
+}
+
+// Compares two bearings the short way round, in hundredths of a degree.
+spec fn is_within(a: Int, b: Int, most: Int) -> Bool {
+  max(a - b, b - a) <= most or max(a - b, b - a) >= 36_000 - most
+}
 
 // The coordinates are for the year 2000, as catalogs give them.
 pub fn Observer.locate(

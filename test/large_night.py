@@ -11,24 +11,30 @@ import select
 import struct
 import subprocess
 import termios
+from dataclasses import dataclass
 from datetime import datetime, timedelta, timezone
-from math import asin, atan2, cos, degrees, pi, radians, sin
+from math import asin, atan2, cos, degrees, inf, pi, radians, sin
 
 PROGRAM = os.environ["PROGRAM"]
 TELESCOPES, SLOTS, OBJECTS = 12, 60, 300
-KINDS = ["planet", "double", "cluster", "nebula", "galaxy"]
 
-# Latitude, longitude, zone, date, and the zone's hours from UTC at 18:00 on that date.
+# How far down the Sun has to be for each kind. Two moons would count as one object.
+KINDS = {"planet": 3, "star": 6, "double": 6, "other": 6, "cluster": 12, "nebula": 12, "galaxy": 12}
+COMPASS = ["N", "NE", "E", "SE", "S", "SW", "W", "NW"]
+
+# Latitude, longitude, zone, date, the zone's hours from UTC at 18:00 on that date, and how many
+# minutes after that its clocks go forward.
 SITES = [
-    (40.0, -105.25, "America/Denver", "2027-03-13", -7),
-    (-33.75, 151.25, "Australia/Sydney", "2031-06-05", 10),
-    (69.5, 19.0, "Europe/Oslo", "2090-12-31", 1),
+    (40.0, -105.25, "America/Denver", "2027-03-13", -7, 480),
+    (-33.75, 151.25, "Australia/Sydney", "2031-06-05", 10, inf),
+    (69.5, 19.0, "Europe/Oslo", "2090-12-31", 1, inf),
 ]
 
 # The two calculations may differ by this many degrees, so closer calls than that aren't judged.
 MARGIN = 0.02
 
-SLOT = re.compile(r"^\d\d:\d\d-\d\d:\d\d  (O\d+) .*?Point \w+ (\d+)°, (\d+)° (up|below).*?Next:", re.M | re.S)
+SLOT = re.compile(r"^\d\d:\d\d-\d\d:\d\d  .*?Next: .*?$", re.M | re.S)
+POINTING = re.compile(r"(\w+) (\d+)°, (\d+)° (up|below)")
 
 
 def about_z(angle, x, y, z):
@@ -51,6 +57,37 @@ def locate(place, latitude, longitude, moment):
     sidereal = rotation + radians((4612.156534 * t + 1.391582 * t * t) / 3600 + longitude)
     south, east, up = about_y(radians(90 - latitude), *about_z(sidereal, *vector))
     return degrees(atan2(east, -south)) % 360, degrees(asin(up))
+
+
+def place_of_sun(moment):
+    """For J2000, by the Earth's orbit in Standish's elements."""
+    t = (moment - datetime(2000, 1, 1, 12, tzinfo=timezone.utc)).total_seconds() / 86400 / 36525
+    mean, perihelion = 100.46457166 + 35999.37244981 * t, 102.93768193 + 0.32327364 * t
+    anomaly, e = radians(mean - perihelion), 0.01671123 - 0.00004392 * t
+    along = radians(mean + 180 - 0.0057) + 2 * e * sin(anomaly) + 1.25 * e * e * sin(2 * anomaly)
+    tilt = radians(23.43928 - 0.01294668 * t)
+    return degrees(atan2(cos(tilt) * sin(along), cos(along))), degrees(asin(sin(tilt) * sin(along)))
+
+
+@dataclass
+class Night:
+    latitude: float
+    longitude: float
+    opening: datetime
+    clocks_jump: float
+    places: dict
+    kinds: dict
+
+    def position(self, name, minute):
+        moment = self.opening + timedelta(minutes=minute)
+        place = place_of_sun(moment) if name == "Sun" else self.places[name]
+        return locate(place, self.latitude, self.longitude, moment)
+
+    def clock(self, minute):
+        return f"{self.opening + timedelta(minutes=minute + 60 * (minute >= self.clocks_jump)):%H:%M}"
+
+    def length(self):
+        return next(minute for minute in range(1440) if self.clock(minute) == "06:00")
 
 
 def is_hidden(bearing, height, obstacles, grown):
@@ -76,15 +113,19 @@ def order_every_lane():
         child.kill()
 
 
-def check_site(latitude, longitude, zone, date, offset, rng, is_ordered):
+def check_site(latitude, longitude, zone, date, offset, clocks_jump, rng, is_ordered):
     # No two of these are close enough to count as the same object.
     places = {f"O{n}": (n * 1.125, rng.randint(-89, 89)) for n in range(OBJECTS)}
     skylines = [
         [(rng.randrange(360), rng.randint(1, 120), rng.randint(5, 60)) for _ in range(5)]
         for _ in range(TELESCOPES)
     ]
+    kinds = {name: rng.choice(list(KINDS)) for name in places}
+
+    # A few objects are favorites, so that three or more telescopes sometimes share one.
+    choices = list(places) + ["O0", "O100", "O200"] * 30
     lanes = [
-        [{"object": rng.choice(list(places)), "minutes": rng.randint(3, 20)} for _ in range(SLOTS)]
+        [{"object": rng.choice(choices), "minutes": rng.randint(3, 20)} for _ in range(SLOTS)]
         for _ in range(TELESCOPES)
     ]
     plan = {
@@ -93,7 +134,7 @@ def check_site(latitude, longitude, zone, date, offset, rng, is_ordered):
             "time_zone": zone, "date": date, "opens": "18:00", "closes": "06:00",
         },
         "objects": [
-            {"name": name, "kind": rng.choice(KINDS), "right_ascension": f"{ra}d", "declination": f"{dec}"}
+            {"name": name, "kind": kinds[name], "right_ascension": f"{ra}d", "declination": f"{dec}"}
             for name, (ra, dec) in places.items()
         ],
         "telescopes": [
@@ -109,17 +150,11 @@ def check_site(latitude, longitude, zone, date, offset, rng, is_ordered):
         json.dump(plan, file)
 
     opening = datetime.fromisoformat(date).replace(hour=18, tzinfo=timezone(timedelta(hours=offset)))
-
-    def path_of(name, start, end):
-        return [
-            locate(places[name], latitude, longitude, opening + timedelta(minutes=minute))
-            for minute in range(start, end + 1)
-        ]
-
-    unordered = check_cards(lanes, skylines, path_of)
+    night = Night(latitude, longitude, opening, clocks_jump, places, kinds)
+    unordered = check_cards(lanes, skylines, night)
     assert "CLASH" in unordered and "NOT APPROVED" in unordered
     if not is_ordered:
-        return
+        return unordered
 
     order_every_lane()
     with open("plan.json", encoding="utf-8") as file:
@@ -127,39 +162,69 @@ def check_site(latitude, longitude, zone, date, offset, rng, is_ordered):
     for before, after in zip(lanes, ordered, strict=True):
         assert sorted(map(str, before)) == sorted(map(str, after)), "a slot was lost"
 
-    assert check_cards(ordered, skylines, path_of).count("NOT APPROVED") < unordered.count("NOT APPROVED")
+    assert check_cards(ordered, skylines, night).count("NOT APPROVED") < unordered.count("NOT APPROVED")
+    return unordered
 
 
-def check_cards(lanes, skylines, path_of):
+def check_pointing(printed, position, text):
+    point, printed_bearing, printed_height, side = printed
+    bearing, height = position
+    slack = MARGIN / cos(radians(height))
+    assert abs((int(printed_bearing) - bearing + 180) % 360 - 180) <= 0.5 + slack, text
+    assert abs((COMPASS.index(point) * 45 - bearing + 180) % 360 - 180) <= 22.5 + slack, text
+    assert abs(int(printed_height) * (1 if side == "up" else -1) - height) <= 0.5 + MARGIN, text
+
+
+def check_cards(lanes, skylines, night):
     times = []
     for lane, slots in enumerate(lanes):
         start = 0
-        for slot in slots:
-            times.append((lane, slot["object"], start, start + slot["minutes"]))
+        for row, slot in enumerate(slots):
+            times.append((lane, row, slot["object"], start, start + slot["minutes"]))
             start += slot["minutes"]
 
+    length = night.length()
     cards = subprocess.check_output([PROGRAM, "plan.json", "--cards"]).decode()
-    for (lane, name, start, end), printed in zip(times, SLOT.finditer(cards), strict=True):
-        text = printed[0]
-        path = path_of(name, start, end)
-        bearing, height = path[0]
-        assert printed[1] == name, text
-        assert abs((int(printed[2]) - bearing + 180) % 360 - 180) <= 0.5 + MARGIN / cos(radians(height)), text
-        assert abs(int(printed[3]) * (1 if printed[4] == "up" else -1) - height) <= 0.5 + MARGIN, text
+    for (lane, row, name, start, end), text in zip(times, SLOT.findall(cards), strict=True):
+        kind, minutes = night.kinds[name], range(start, end + 1)
+        path = [night.position(name, minute) for minute in minutes]
+        assert text.startswith(f"{night.clock(start)}-{night.clock(end)}  {name} ({kind})\n"), text
+        assert f"By {night.clock(end)}: " in text, text
 
-        if "NOT APPROVED" in text:
-            assert any(is_hidden(*position, skylines[lane], MARGIN) for position in path), text
+        pointings = [path[0], path[-1]]
+        if row + 1 < len(lanes[lane]):
+            following = lanes[lane][row + 1]["object"]
+            assert f"Next: {following} at {night.clock(end)}, " in text, text
+            pointings.append(night.position(following, end))
         else:
-            assert not any(is_hidden(*position, skylines[lane], -MARGIN) for position in path), text
+            assert text.endswith("Next: pack up."), text
+        for printed, position in zip(POINTING.findall(text), pointings, strict=True):
+            check_pointing(printed, position, text)
 
-        clashes = any(
-            other_lane != lane and other_name == name and other_start < end and start < other_end
-            for other_lane, other_name, other_start, other_end in times
-        )
-        assert ("CLASH" in text) == clashes, text
+        # It's in view until the minute that the warning gives, or to the end if there's none.
+        hidden = re.search(r"NOT APPROVED: .*?(\d\d:\d\d|never rises)", text)
+        clocks = [night.clock(minute) for minute in minutes]
+        first = len(path) if not hidden else 0 if hidden[1] == "never rises" else clocks.index(hidden[1])
+        assert bool(hidden) == ("NOT APPROVED" in text), text
+        assert not any(is_hidden(*position, skylines[lane], -MARGIN) for position in path[:first]), text
+        assert not hidden or is_hidden(*path[first], skylines[lane], MARGIN), text
+
+        others = sorted({
+            other_lane
+            for other_lane, _, other_name, other_start, other_end in times
+            if other_lane != lane and other_name == name and other_start < end and start < other_end
+        })
+        named = [" and ".join(f"T{other}" for other in others)] if others else []
+        assert re.findall(r"CLASH: also showing on (.*)", text) == named, text
+
+        too_high = max(night.position("Sun", minute)[1] for minute in minutes) + KINDS[kind]
+        assert ("Too bright" in text) == (too_high > 0) or abs(too_high) <= MARGIN, text
+        assert ("Runs late" in text) == (end > length), text
+        assert ("No variety" in text) == (row > 0 and night.kinds[lanes[lane][row - 1]["object"]] == kind), text
 
     return cards
 
 
-for seed, site in enumerate(SITES):
-    check_site(*site, random.Random(seed), is_ordered=seed == 0)
+all_cards = "".join(check_site(*site, random.Random(seed), is_ordered=seed == 0) for seed, site in enumerate(SITES))
+for wanted in ["Too bright", "Runs late", "No variety", r"also showing on \w+ and \w+"]:
+    assert re.search(wanted, all_cards), f"no slot tried {wanted}"
