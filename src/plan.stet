@@ -83,6 +83,11 @@ pub fn Plan.add_telescope(edit self, entered: Telescope) {
 pub fn Plan.set_telescope(edit self, lane: Size, entered: Telescope) {
   require lane < @telescopes.size
 
+  claim @telescopes == (old @telescopes).with_item_at(lane, Telescope {
+    ..entered,
+    slots: (old @telescopes)[lane].slots,
+  })
+
   @telescopes[lane] = Telescope { ..entered, slots: copy @telescopes[lane].slots }
 }
 
@@ -102,6 +107,20 @@ pub fn Plan.add_object(edit self, take entered: SkyObject) {
 pub fn Plan.set_object(edit self, index: Size, take entered: SkyObject) {
   require index < @objects.size
   require every other in 0..@objects.size { other == index or @objects[other].name != entered.name }
+
+  claim @objects == (old @objects).with_item_at(index, old entered)
+  claim have_same_setup(@telescopes, old @telescopes)
+  claim every lane, telescope in old @telescopes {
+    @telescopes[lane].slots.size == telescope.slots.size and every row, slot in telescope.slots {
+      @telescopes[lane].slots[row].minutes == slot.minutes
+        and @telescopes[lane].slots[row].object
+          == if slot.object == (old @objects)[index].name {
+            some((old entered).name)
+          } else {
+            slot.object
+          }
+    }
+  }
 
   old_name = copy @objects[index].name
   @telescopes = @telescopes.map(telescope => Telescope {
@@ -164,6 +183,26 @@ pub fn Plan.resize_slot(edit self, place: Place, minutes: Minutes) {
   @telescopes[place.lane].slots[place.row].minutes = minutes
 }
 
+spec fn slots_but(telescopes: [Telescope], lane: Int, place: Place) -> [Slot] {
+  telescope = telescopes.get(lane) else return []
+  slots = telescope.slots
+  if lane == place.lane and place.row < slots.size { slots.without(place.row) } else { slots }
+}
+
+pub spec fn differ_only_in_slots(after: Plan, before: Plan) -> Bool {
+  after.site == before.site
+    and after.objects == before.objects
+    and have_same_setup(after.telescopes, before.telescopes)
+}
+
+spec fn have_same_setup(after: [Telescope], before: [Telescope]) -> Bool {
+  after.size == before.size and every lane in 0..after.size {
+    after[lane].name == before[lane].name
+      and after[lane].volunteer == before[lane].volunteer
+      and after[lane].skyline == before[lane].skyline
+  }
+}
+
 // `to` is where the slot ends up, in its own lane or another.
 pub fn Plan.move_slot(edit self, from: Place, to: Place) {
   require from.lane < @telescopes.size, from.row < @telescopes[from.lane].slots.size
@@ -173,6 +212,12 @@ pub fn Plan.move_slot(edit self, from: Place, to: Place) {
   // **Nothing lost.** The slot arrives as it was, and no slot is lost, repeated or resized.
   claim @slot_at(to) == (old self).slot_at(from)
   claim every slot: Slot { copies(@telescopes, slot) == copies(old @telescopes, slot) }
+  claim differ_only_in_slots(self, old self)
+
+  // The other slots stay in their lanes, and in their order.
+  claim every lane in 0..@telescopes.size {
+    slots_but(@telescopes, lane, to) == slots_but(old @telescopes, lane, from)
+  }
 
   moved = @telescopes[from.lane].slots.remove(from.row)
   @telescopes[to.lane].slots.insert(to.row, moved)
@@ -184,6 +229,7 @@ pub fn Plan.reorder(edit self, lane: Size, order: [Size]) {
 
   // **Nothing lost.** Whatever order is asked for, each lane has the slots that it had.
   claim have_same_slots(@telescopes, old @telescopes)
+  claim differ_only_in_slots(self, old self)
 
   @telescopes[lane].slots = reordered(@telescopes[lane].slots, order)
 }

@@ -2,7 +2,9 @@
 // which works out the whole schedule again.
 import ./ordering
 import ./objects { Name }
-import ./plan { Minutes, Place, Plan, Slot, Telescope, copies, have_same_slots }
+import ./plan {
+  Minutes, Place, Plan, Slot, Telescope, copies, differ_only_in_slots, have_same_slots,
+}
 import ./schedule { Schedule }
 
 pub table Direction | lanes: Int | rows: Int {
@@ -50,6 +52,9 @@ pub fn Planner.move_cursor(edit self, direction: Direction) {
 // Makes this the plan, as one step that can be undone.
 pub fn Planner.commit(edit self, take changed: Plan, cursor: Place) {
   claim @schedule.plan == old changed
+  claim if old changed != old @schedule.plan {
+    @past == old @past + [(old self).version()] and @future.is_empty()
+  }
 
   if changed == @plan() { return }
 
@@ -58,7 +63,11 @@ pub fn Planner.commit(edit self, take changed: Plan, cursor: Place) {
   @show(changed, cursor)
 }
 
-fn Planner.version(self) -> Version { Version { plan: Frozen.of(copy @plan()), cursor: @cursor } }
+fn Planner.version(self) -> Version {
+  claim result.plan == @schedule.plan
+
+  Version { plan: Frozen.of(copy @plan()), cursor: @cursor }
+}
 
 fn Planner.show(edit self, take plan: Plan, cursor: Place) {
   @cursor = nearest_place(plan, cursor.lane, cursor.row)
@@ -66,12 +75,29 @@ fn Planner.show(edit self, take plan: Plan, cursor: Place) {
 }
 
 pub fn Planner.undo(edit self) {
+  // The last plan comes back, and this one is kept for a redo.
+  claim if (old @past).last() is some(previous) {
+    @schedule.plan == previous.plan
+      and @past == (old @past)[..(old @past).size - 1]
+      and @future == old @future + [(old self).version()]
+  } else {
+    @schedule.plan == old @schedule.plan
+  }
+
   previous = @past.pop() else return
   @future.push(@version())
   @show(previous.plan, previous.cursor)
 }
 
 pub fn Planner.redo(edit self) {
+  claim if (old @future).last() is some(next) {
+    @schedule.plan == next.plan
+      and @future == (old @future)[..(old @future).size - 1]
+      and @past == old @past + [(old self).version()]
+  } else {
+    @schedule.plan == old @schedule.plan
+  }
+
   next = @future.pop() else return
   @past.push(@version())
   @show(next.plan, next.cursor)
@@ -82,6 +108,8 @@ pub fn Planner.move_slot(edit self, direction: Direction) {
   claim every slot: Slot {
     copies(@schedule.plan.telescopes, slot) == copies(old @schedule.plan.telescopes, slot)
   }
+
+  claim differ_only_in_slots(@schedule.plan, old @schedule.plan)
 
   if @selected_slot() is none { return }
 
@@ -136,6 +164,7 @@ pub fn Planner.remove_telescope(edit self) {
 // Puts these lanes in their best order, one after another, as one step that can be undone.
 pub fn Planner.order_lanes(edit self, lanes: [Size]) {
   claim have_same_slots(@schedule.plan.telescopes, old @schedule.plan.telescopes)
+  claim differ_only_in_slots(@schedule.plan, old @schedule.plan)
 
   var changed = copy @plan()
   for lane in lanes {
