@@ -21,6 +21,9 @@ data Options {
 
 Options is cli.Cli { file as "FILE" }
 
+// Nothing writes a file but the one function whose claims say when it may.
+claim never uses files except [files.read, PlanFile.save]
+
 // How long the program has to finish after a signal such as SIGTERM.
 const time_to_stop = 5s
 

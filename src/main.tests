@@ -89,6 +89,21 @@ test "a plan that can't be saved is flagged, and printed at the end" {
   expect Stdout.out.contains(`"right_ascension": "00h36m00s"`) and first_slot_minutes() == 25
 }
 
+test "the last change is saved even if the terminal can't be put back" {
+  run_as_written()
+  Terminal.set_input_mode.answer_next(:done(:normal))
+  Terminal.set_input_mode.answer_next(:failed(:other))
+  Stdin.after(1s, "+")
+  Stdin.after(1010ms, "q")
+  _ = main()
+  expect first_slot_minutes() == 30
+}
+
+test "a file that may not be read isn't taken for a new plan" {
+  Fs.denied.push("plan.json")
+  expect main() == 1 and Log.lines.any(line => line.contains("can't read the plan"))
+}
+
 test "a damaged file is left as it is" {
   Fs.files["plan.json"] = copy "\{oops".bytes
   expect main() == 1 and Fs.files["plan.json"] == "\{oops".bytes

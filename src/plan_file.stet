@@ -14,6 +14,18 @@ pub type PlanFile {
 }
 
 pub fn PlanFile.open(take path: Path) -> PlanFile {
+  claim never uses files except [file_changes.snapshot]
+
+  // A file that's there is opened only if it's a plan, so no other can ever be saved over.
+  claim if succeeds {
+    result.last_tried == result.last_seen
+      and if result.last_seen is some(contents) {
+        result.saved is some(saved) and saved == Plan.from_json(contents)
+      } else {
+        result.saved is none
+      }
+  }
+
   bytes = file_changes.snapshot(path).bytes
   saved: Plan? = if bytes is some(contents) { Plan.from_json(contents) } else { none }
   PlanFile { path, saved, last_seen: bytes, last_tried: bytes }
@@ -21,8 +33,30 @@ pub fn PlanFile.open(take path: Path) -> PlanFile {
 
 pub fn PlanFile.holds(self, plan: Plan) -> Bool { @saved is some(saved) and saved == plan }
 
+spec fn PlanFile.is_own(self, bytes: List<u8>?) -> Bool {
+  bytes == @last_seen or bytes == @last_tried
+}
+
 // Fails with `changed` if another program has written to the file.
 pub fn PlanFile.save(edit self, plan: Plan) {
+  claim never uses files except [file_changes.snapshot, file_changes.Snapshot.replace_if_unchanged]
+
+  // **Nothing overwritten.** It only writes this plan, over what this copy opened or wrote itself.
+  claim before file_changes.Snapshot.replace_if_unchanged(replaced, _, written, _) {
+    (old self).is_own(replaced.bytes) and written == plan.to_json().bytes
+  }
+
+  claim (old self).is_own(@last_seen) or @last_seen == plan.to_json().bytes
+  claim (old self).is_own(@last_tried) or @last_tried == plan.to_json().bytes
+
+  // **No false comfort.** A plan counts as saved only once it has been written.
+  claim @holds(plan) == succeeds
+  claim if succeeds and not (old self).holds(plan) {
+    file_changes.Snapshot.replace_if_unchanged returned _
+  }
+
+  claim if fails { @saved is none }
+
   if @holds(plan) { return }
 
   @saved = none

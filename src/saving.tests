@@ -1,9 +1,11 @@
 // These tests run whole copies of the program on a simulated machine, which can fail.
 import extra/tui
-import server/scenarios { HostProcess, becomes_true, read_file, start_command, wait, write_file }
+import server/scenarios {
+  HostProcess, becomes_true, main_host, read_file, read_file_bytes, start_command, wait, write_file,
+}
 import ./main
-import ./plan { Plan }
-import ./samples { hilltop_json }
+import ./plan { Place, Plan }
+import ./samples { hilltop, hilltop_json, hilltop_json_with }
 
 fn on_a_machine(story: fn()) {
   scenarios.run(main.main, autostart: false, () => {
@@ -37,6 +39,53 @@ test "a change survives a kill a moment later" with scenarios {
     wait(1s)
     app.signal(:kill)
     expect first_slot_minutes() == 30
+  })
+}
+
+test "changes are saved while the keys keep coming" with scenarios {
+  on_a_machine(() => {
+    app = open_plan()
+    for _ in 0..20 {
+      app.type_text(".")
+      wait(100ms)
+    }
+
+    // The changes of the last half second may be lost.
+    app.signal(:kill)
+    expect 40 <= first_slot_minutes() <= 45
+  })
+}
+
+test "a full disk is flagged, and the plan is saved once there's room" with scenarios {
+  on_a_machine(() => {
+    app = open_plan()
+    main_host().edit_disk(disk => disk.free_bytes = 0)
+    app.type_text("+")
+    wait(1s)
+    expect screen(app).contains("NOT SAVED") and first_slot_minutes() == 25
+
+    main_host().edit_disk(disk => disk.free_bytes = 1_000_000)
+    wait(1s)
+    expect not screen(app).contains("NOT SAVED") and first_slot_minutes() == 30
+  })
+}
+
+test "what another program wrote is left alone, and the whole plan is printed instead"
+    with scenarios {
+  on_a_machine(() => {
+    app = open_plan()
+    theirs = each(hilltop_json_with("Maya", "Ann"), copy "\{oops".bytes, List<u8>())
+    write_file("plan.json", theirs)
+    app.type_text("+")
+    wait(2s)
+    expect screen(app).contains("NOT SAVED")
+
+    app.type_text("q")
+    expect app.wait_for_exit(10s) == 1 and read_file_bytes("plan.json") == theirs
+
+    var mine = hilltop()
+    mine.resize_slot(Place { lane: 0, row: 0 }, 30)
+    expect app.terminal_output().replace("\r", "").contains(mine.to_json())
   })
 }
 
