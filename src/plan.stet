@@ -138,6 +138,9 @@ pub data StillLinedUp { telescope: Name }
 pub fn Plan.remove_object(edit self, index: Size) {
   require index < @objects.size
 
+  claim @telescopes == old @telescopes
+  claim @objects == if succeeds { (old @objects).without(index) } else { old @objects }
+
   for telescope in @telescopes {
     if telescope.slots.any(slot => slot.object == @objects[index].name) {
       fail StillLinedUp { telescope: telescope.name }
@@ -167,6 +170,11 @@ pub spec fn copies(telescopes: [Telescope], slot: Slot) -> Int {
 pub fn Plan.insert_slot(edit self, place: Place, take slot: Slot) {
   require place.lane < @telescopes.size, place.row <= @telescopes[place.lane].slots.size
   require is_known(slot, @objects)
+
+  claim @slot_at(place) == old slot
+  claim every lane, telescope in old @telescopes {
+    slots_but(@telescopes, lane, place) == telescope.slots
+  }
 
   @telescopes[place.lane].slots.insert(place.row, slot)
 }

@@ -56,7 +56,11 @@ pub fn Planner.commit(edit self, take changed: Plan, cursor: Place) {
     @past == old @past + [(old self).version()] and @future.is_empty()
   }
 
-  if changed == @plan() { return }
+  // A slot that's carried past its twin changes nothing but the cursor.
+  if changed == @plan() {
+    @cursor = nearest_place(changed, cursor.lane, cursor.row)
+    return
+  }
 
   @past.push(@version())
   @future.clear()

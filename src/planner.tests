@@ -35,6 +35,13 @@ test "a slot stays put at an edge, and that isn't a step to undo" {
   expect planner.plan() == hilltop() and planner.past.is_empty()
 }
 
+test "a slot can be carried past one that's just like it" {
+  var planner = Planner.new(hilltop())
+  for _ in 0..2 { planner.add_slot(none) }
+  for _ in 0..2 { planner.move_slot(:up) }
+  expect planner.lane_text(0).starts_with("18:15 -, 18:40 Saturn, 19:05 -, 19:30 Orion Nebula")
+}
+
 test "a new slot goes after the cursor, and is as long as the slot there" {
   var planner = Planner.new(hilltop())
   planner.lengthen_slot(-5)
@@ -81,4 +88,87 @@ test "any changes can be undone and redone" (steps: List<Step>) {
 
   for _ in 0..20 { planner.redo() }
   expect planner.plan() == edited
+}
+
+// The lanes as plain lists, written from README.md's table of keys.
+data Model { lanes: List<List<Slot>>, lane: Int = 0, row: Int = 0 }
+
+type Edit =
+  | select(Direction)
+  | carry(Direction)
+  | lengthen(i8)
+  | remove
+  | add_break
+  | add_object
+  | remove_lane
+
+fn Model.apply(edit self, step: Edit) {
+  if @lanes.is_empty() { return }
+
+  has_slot = not @lanes[@lane].is_empty()
+  match step {
+    :select(direction) => (@lane, @row) = (@lane + direction.lanes, @row + direction.rows)
+    :carry(direction) => if has_slot { @carry(direction) }
+    :lengthen(minutes) => if has_slot and 1 <= @lanes[@lane][@row].minutes + minutes <= 1440 {
+      @lanes[@lane][@row].minutes += minutes
+    }
+    :remove => if has_slot { _ = @lanes[@lane].remove(@row) }
+    :add_break | :add_object => {
+      minutes = if has_slot { @lanes[@lane][@row].minutes } else { 15 }
+      object: Name? = if step is :add_object { "M81" } else { none }
+      if has_slot { @row += 1 }
+      @lanes[@lane].insert(@row, Slot { object, minutes })
+    }
+    :remove_lane => _ = @lanes.remove(@lane)
+  }
+
+  @lane = max(min(@lane, @lanes.size - 1), 0)
+  @row = max(min(@row, (@lanes.get(@lane)?.size else 0) - 1), 0)
+}
+
+fn Model.carry(edit self, direction: Direction) {
+  match direction {
+    :up | :down => {
+      to = if direction is :up { @row - 1 } else { @row + 1 }
+      if to < 0 or to == @lanes[@lane].size { return }
+      @lanes[@lane].swap(@row, to)
+      @row = to
+    }
+    :left | :right => {
+      to = if direction is :left { @lane - 1 } else { @lane + 1 }
+      if to < 0 or to == @lanes.size { return }
+      carried = @lanes[@lane].remove(@row)
+      (@lane, @row) = (to, min(@row, @lanes[to].size))
+      @lanes[to].insert(@row, carried)
+    }
+  }
+}
+
+fn Planner.apply(edit self, step: Edit) {
+  match step {
+    :select(direction) => @move_cursor(direction)
+    :carry(direction) => @move_slot(direction)
+    :lengthen(minutes) => @lengthen_slot(minutes)
+    :remove => @remove_slot()
+    :add_break => @add_slot(none)
+    :add_object => @add_slot("M81")
+    :remove_lane => @remove_telescope()
+  }
+}
+
+// Starts with the cursor anywhere, since few generated steps would get it far from the corner.
+test "each edit does to the selected slot what it does to plain lists" (
+  across: u8,
+  down: u8,
+  steps: List<Edit>,
+) {
+  var planner = Planner.new(hilltop())
+  var model = Model { lanes: hilltop().telescopes.map(telescope => telescope.slots) }
+  start = List.filled(across % 3, Edit.select(:right)) + List.filled(down % 6, Edit.select(:down))
+  for step in start + steps.first_items(20) {
+    planner.apply(step)
+    model.apply(step)
+    expect planner.plan().telescopes.map(telescope => telescope.slots) == model.lanes
+    expect planner.cursor == Place { lane: model.lane, row: model.row }
+  }
 }
