@@ -1,3 +1,4 @@
+import ./plan { Plan, Telescope }
 import ./samples { all_wrong, hilltop }
 
 // The program on a screen with no terminal.
@@ -222,4 +223,72 @@ test "? explains the keys and the marks" {
   screen = screen_after("?")
   expect screen.contains("undo, redo") and screen.contains("its path in this slot")
   expect screen_after("?q") == screen_after("")
+}
+
+// The refractor's Orion Nebula is the last slot of the last lane.
+const to_last_slot = "lljjjj"
+
+test "the details, the chart and the list are for the selected lane, and not the first" {
+  screen = screen_after(to_last_slot)
+  expect screen.contains("Orion Nebula · nebula · 20:15-20:45 (30 min)")
+  expect screen.contains("SE 140°, 36° up → SE 149°, 40° up · in view here: 18:15-20:45")
+  expect screen.contains("gym roof") and not screen.contains("oaks")
+
+  // The only crosses are the first lane's two marks, since this slot's path is all in view.
+  expect screen_after("llj").contains("●") and screen_after("llj").count("✗") == 2
+  expect screen_after("lla").lines().any(line => {
+    line.contains("Orion Nebula") and line.contains("18:15-20:45")
+  })
+}
+
+test "each card on the screen has its own telescope's name" {
+  screen = screen_after("llc")
+  expect screen.contains("Refractor · Priya") and screen.contains("18:15-18:45  Almach (double)")
+}
+
+test "a screen with room for two lanes scrolls to the third" {
+  screen = screen_after("ll", (60, 24))
+  expect screen.contains("Refractor · Priya") and not screen.contains("10-inch Dob")
+}
+
+test "b adds a break, which isn't called approved" {
+  screen = screen_after("b")
+  expect screen.contains(" 18:40   break") and screen.contains("Break · 18:40-19:05 (25 min)")
+  expect not screen.contains("✓ Approved")
+}
+
+test "Delete removes a slot, as x does" { expect screen_after("j\x1b[3~") == screen_after("jx") }
+
+fn plan_after(keys: Str) -> Plan {
+  var desk = Desk()
+  _ = desk.press(keys)
+  expect desk.app.form is none
+  copy (desk.app.planner else panic("there's no plan")).plan()
+}
+
+test "any telescope's or object's form that's handed in untouched changes nothing" {
+  for lane in 0..3 { expect plan_after("l".repeat(lane) + "t\x13") == hilltop() }
+  for index in 0..12 {
+    expect plan_after("a" + "j".repeat(index) + "e\x13") == hilltop()
+  }
+}
+
+test "t changes only the selected telescope" {
+  var wanted = hilltop()
+  wanted.set_telescope(2, Telescope { ..wanted.telescopes[2], volunteer: "Ann" })
+  expect plan_after("llt\r\x15Ann\x13") == wanted
+}
+
+test "o orders only the selected lane" {
+  ordered = plan_after("lo").telescopes
+  expect ordered[1] != hilltop().telescopes[1]
+  expect ordered[0] == hilltop().telescopes[0] and ordered[2] == hilltop().telescopes[2]
+}
+
+test "only a new date brings the reminder, which covers the Moon and comets too" {
+  expect not screen_after("s Two\x13").contains("These move")
+
+  kind = each("moon", "comet")
+  screen = screen_after("aje\r\x15{kind}\x13qs\r\r\r\r\x152027-03-13\x13")
+  expect screen.contains("for the new date: Saturn, Albireo")
 }
