@@ -1,5 +1,6 @@
 import ./plan { Place, Plan, Slot, Telescope }
 import ./samples { hilltop }
+import ./site { ClockTime, Site }
 import ./skyline { Skyline }
 
 // Counts a lane's faults from its schedule, the most serious first.
@@ -64,6 +65,49 @@ test "a short lane gets the best of all its orders" (picks: [(u8, u8); 4], from:
   )
 
   expect faults_in(ordered(sample, 3), 3) == fewest_faults(sample, 3, 0)
+}
+
+// Returns every order of this many rows.
+fn orders(count: Size) -> List<List<Size>> {
+  if count == 0 { return [[]] }
+
+  var all = List<List<Size>>()
+  for shorter in orders(count - 1) {
+    for at in 0..count {
+      var order = copy shorter
+      order.insert(at, count - 1)
+      all.push(order)
+    }
+  }
+
+  all
+}
+
+// The faults that this order would have, and last how many slots it moves.
+fn cost_of(order: [Size], take sample: Plan, lane: Size) -> List<Int> {
+  sample.reorder(lane, order)
+  var moved = 0
+  for row, from in order {
+    if row != from { moved += 1 }
+  }
+
+  faults_in(sample, lane) + [moved]
+}
+
+// The party opens in twilight and closes early, so that each kind of fault competes with the
+// others.
+test "the order follows the priorities of NOTES.md, down to the fewest moves" {
+  var rng = random.new(each(0..40))
+  picks = List.filled_by(4, _ => ([0, 2, 5, 6, 7, 10, 12][rng.below(7)], 10 + rng.below(30)))
+  var sample = with_lane("all 20", picks)
+  sample.set_site(Site {
+    ..sample.site,
+    opens: ClockTime { hour: 17, minute: 15 + rng.below(30) },
+    closes: ClockTime { hour: 18, minute: rng.below(60) },
+  })
+
+  fewest = orders(4).map(order => cost_of(order, sample, 3)).sorted()[0]
+  expect cost_of(best_order(Schedule.of(sample), 3), sample, 3) == fewest
 }
 
 test "a long lane that's the wrong way round is put right" {

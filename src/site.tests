@@ -28,6 +28,17 @@ test "a night that opens in a skipped hour doesn't close before it opens" {
   expect night("2027-03-14", "02:30", "03:10").length == 10
 }
 
+test "a time that the clocks show twice means the first" {
+  expect "{night("2027-11-07", "01:30", "03:00").moment(0)}" == "2027-11-07T07:30:00.000Z"
+  expect night("2027-11-06", "23:00", "01:30").length == 150
+}
+
+test "a party closes the next day unless its closing time is later than its opening time" {
+  expect night("2027-01-09", "18:30", "18:31").length == 1
+  expect night("2027-01-09", "18:30", "18:30").length == 1440
+  expect night("2027-01-09", "18:30", "18:29").length == 1439
+}
+
 test "a date far from now is refused" {
   expect night(each("1899-12-31", "2200-01-01"), "18:30", "21:00") fails json.Error {
     path: "date",
@@ -42,4 +53,5 @@ test "what isn't a time on the 24-hour clock is refused" {
 test "a zone is found by its name or its city" {
   expect find_zone(each("America/New_York", "america/new_york", " new york ")) == "America/New_York"
   expect find_zone(each("", "Atlantis", "America")) is none
+  expect find_zone("Central") is none  // The US and Canada each have one.
 }

@@ -24,6 +24,16 @@ test "a warning tells setting from not having risen" {
     == ["NOT APPROVED: it never rises at this site"]
 }
 
+test "only what stays below the horizon all day is said never to rise" {
+  // From 40° north, that's anything south of -50°.
+  expect texts(schedule_with("+12 10 01", "-49"), 0, 5)
+    == ["NOT APPROVED: it will have set by 20:20"]
+  expect texts(schedule_with("+12 10 01", "-51"), 0, 5)
+    == ["NOT APPROVED: it never rises at this site"]
+  expect texts(schedule_with("40.01 N", "40.01 S"), 1, 5)[0]
+    == "NOT APPROVED: it never rises at this site"
+}
+
 test "a warning gives the minute when an object sets" {
   sample = hilltop()
   open_sky = Skyline.parse("")
