@@ -58,6 +58,11 @@ test "a slot with everything wrong has all five warnings on its card, and still 
     """)
 }
 
+test "a long warning is printed whole" {
+  name = "Very ".repeat(100) + "Large"
+  expect pages(schedule_with("8-inch SCT", name))[0].contains("CLASH: also showing on {name}\n")
+}
+
 test "a telescope with no volunteer and an empty lane still gets a card" {
   var sample = all_wrong()
   for _ in 0..2 { sample.remove_slot(Place { lane: 1, row: 0 }) }

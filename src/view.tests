@@ -236,6 +236,7 @@ test "the details, the chart and the list are for the selected lane, and not the
 
   // The only crosses are the first lane's two marks, since this slot's path is all in view.
   expect screen_after("llj").contains("●") and screen_after("llj").count("✗") == 2
+  expect screen.contains("\n{" ".repeat(30)}···●●\n")
   expect screen_after("lla").lines().any(line => {
     line.contains("Orion Nebula") and line.contains("18:15-20:45")
   })
