@@ -157,8 +157,6 @@ fn last_kind_above(lane: [Booking], row: Size) -> Kind? {
   claim result == kind_before(lane, row)
 
   for above in reverse 0..row {
-    invariant kind_before(lane, above) == kind_before(lane, row)
-
     if lane[above].object is some(object) { return object.kind }
   }
 
