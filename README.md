@@ -41,15 +41,27 @@ Name a file that doesn't exist to start a new plan. Changes are saved as you mak
 A skyline is a list of obstacles, as in `all 10, oaks 60-120 35, gym roof NW-NE 25`. Each has an optional name, the bearings that it covers going clockwise from true north, and its height in whole degrees. An object's coordinates are for J2000, as in `5 35 17` and `-5 23 28`. Enter the Moon's and the planets' for that night.
 
 ## What's proved
-- An object is approved exactly when its computed position is above the horizon, and above or beside each of that telescope's obstacles, at every minute of its slot.
+Each proof is about calls that return, and takes the computed positions of the objects and the Sun as given.
+
+- An object is approved exactly when its position is above the horizon, and above or beside each of that telescope's obstacles, at every minute of its slot.
 - Slots in one lane never overlap. They run back to back from the opening, each for its own length.
-- If two telescopes show the same coordinates in the same minute, both slots are flagged. Matching one object across slightly different coordinates is only tested.
-- A schedule's times, approvals and clashes are always those of the plan that it holds.
-- Moving a slot or ordering a lane never loses, repeats or resizes a slot.
+- Two slots are flagged as clashing exactly when different telescopes show one object in the same minute, and the warning names every such telescope. Two entries are one object exactly when both are the Moon, or they're within 6′ and 30 s.
+- A slot is too bright exactly when the Sun is too high for its kind at any of its minutes, by the limits in NOTES.md. It's late exactly when it ends after closing, and lacks variety exactly when the last object in its lane was of the same kind.
+- A schedule's times and verdicts are always those of the plan that it holds.
+- A slot gets a warning for each of those faults that it has, and for no other. Its card has a line for each warning, and the printout has each line of each card. Laying a line out on paper or on the screen is only tested.
+- A position is rounded to the nearest degree and the nearest point of the compass. That the right position goes in each place on a card is only tested.
+- Moving a slot or ordering a lane never loses, repeats or resizes a slot, and changes nothing else in the plan. Changing a telescope keeps its lane, and an object's slots follow it to a new name.
+- Undo brings back the last plan in the history and keeps the present one for redo, and the other way round. That each edit makes one step is only tested.
+- Only one function writes files. It only asks to replace contents that this copy of the program opened or tried to write, and it counts a plan as saved only once that has succeeded. That it's called after each change and at the end, and that the file reads back, are only tested.
+
+## What's checked as it runs
+- A file is refused if it has an unknown field, a value that's out of range, two objects with one name, or a slot whose object isn't listed. The program's own edits are proved never to make those last two.
+- An edit panics if it's given a lane, a row or an object that isn't there, or another object's name. The screen then says so, and the plan stays as it was before that key.
 
 ## What's only tested
-- The positions themselves. They match worked examples from Meeus's *Astronomical Algorithms*, and the cards match a separate calculation at three sites.
-- Reading coordinates and skylines, local times, and the warnings about twilight, lateness and variety.
-- The screen, its keys, undo, and the words on the cards.
+- The positions themselves, and local times. They match worked examples from Meeus's *Astronomical Algorithms*, and the cards' times, directions and warnings match a separate calculation at three sites.
+- Reading coordinates and skylines, and the forms.
+- The screen, its keys, and the rest of the words on the cards. Edits are compared with the same edits on plain lists. Nothing checks the colors.
 - How good an order is. On short lanes it's compared with trying every order. On a long one the search may miss the best.
-- Saving, including kills, power cuts, a full disk and two copies that have one file open.
+- Saving, including kills, power cuts, a full disk, another program's changes and two copies that have one file open.
+- That earlier files can still be read. A test reads one, and `stet check` compares the saved types with the layout in saved/.
