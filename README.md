@@ -50,7 +50,7 @@ Each proof is about calls that return, and takes the computed positions of the o
 - A schedule's times and verdicts are always those of the plan that it holds.
 - A slot gets a warning for each of those faults that it has, and for no other. Its card has a line for each warning, and the printout has each line of each card. Laying a line out on paper or on the screen is only tested.
 - A position is rounded to the nearest degree and the nearest point of the compass. That the right position goes in each place on a card is only tested.
-- Moving a slot or ordering a lane never loses, repeats or resizes a slot, and changes nothing else in the plan. Changing a telescope keeps its lane, and an object's slots follow it to a new name.
+- Moving a slot or ordering a lane never loses, repeats or resizes a slot, and never changes the site, an object or a skyline. That the keys act on the selected slot or lane is only tested. Changing a telescope keeps its lane, and an object's slots follow it to a new name.
 - Undo brings back the last plan in the history and keeps the present one for redo, and the other way round. That each edit makes one step is only tested.
 - Only one function writes files. It only asks to replace contents that this copy of the program opened or tried to write, and it counts a plan as saved only once that has succeeded. That it's called after each change and at the end, and that the file reads back, are only tested.
 
