@@ -1,7 +1,8 @@
 // These tests run whole copies of the program on a simulated machine, which can fail.
 import extra/tui
 import server/scenarios {
-  HostProcess, becomes_true, main_host, read_file, read_file_bytes, start_command, wait, write_file,
+  HostProcess, becomes_true, main_host, read_file, read_file_bytes, remove_file, start_command,
+  wait, write_file,
 }
 import ./main
 import ./plan { Place, Plan }
@@ -86,6 +87,17 @@ test "what another program wrote is left alone, and the whole plan is printed in
     var mine = hilltop()
     mine.resize_slot(Place { lane: 0, row: 0 }, 30)
     expect app.terminal_output().replace("\r", "").contains(mine.to_json())
+  })
+}
+
+test "quitting after the file was removed doesn't pass for having saved" with scenarios {
+  on_a_machine(() => {
+    app = open_plan()
+    app.type_text("+")
+    wait(1s)
+    remove_file("plan.json")
+    app.type_text("q")
+    expect app.wait_for_exit(10s) == 1 and app.terminal_output().contains(`"minutes": 30`)
   })
 }
 
