@@ -55,6 +55,11 @@ pub fn PlanFile.save(edit self, plan: Plan) {
     file_changes.Snapshot.replace_if_unchanged returned _
   }
 
+  // Or else the file has just been read, and is still as this copy left it.
+  claim if succeeds and file_changes.Snapshot.replace_if_unchanged never called {
+    any file_changes.snapshot returned current { current.bytes == old @last_seen }
+  }
+
   claim if fails { @saved is none }
 
   if @holds(plan) { return }

@@ -71,21 +71,33 @@ test "a full disk is flagged, and the plan is saved once there's room" with scen
   })
 }
 
-test "what another program wrote is left alone, and the whole plan is printed instead"
+test "what another program did to the file is left alone, and the whole plan is printed instead"
     with scenarios {
   on_a_machine(() => {
+    (earlier_keys, later_keys) = (each("", "+"), each("", "+"))
     app = open_plan()
-    theirs = each(hilltop_json_with("Maya", "Ann"), copy "\{oops".bytes, List<u8>())
-    write_file("plan.json", theirs)
-    app.type_text("+")
-    wait(2s)
-    expect screen(app).contains("NOT SAVED")
+    app.type_text(earlier_keys)
+    wait(1s)
+
+    theirs: List<u8>? =
+      each(some(hilltop_json_with("Maya", "Ann")), copy "\{oops".bytes, List<u8>(), none)
+    if theirs is some(contents) {
+      write_file("plan.json", contents)
+    } else {
+      remove_file("plan.json")
+    }
+
+    app.type_text(later_keys)
+    if each(false, true) {
+      wait(2s)
+      expect screen(app).contains("NOT SAVED")
+    }
 
     app.type_text("q")
     expect app.wait_for_exit(10s) == 1 and read_file_bytes("plan.json") == theirs
 
     var mine = hilltop()
-    mine.resize_slot(Place { lane: 0, row: 0 }, 30)
+    mine.resize_slot(Place { lane: 0, row: 0 }, 25 + 5 * (earlier_keys.size + later_keys.size))
     expect app.terminal_output().replace("\r", "").contains(mine.to_json())
   })
 }
