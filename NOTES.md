@@ -3,7 +3,6 @@
 ## Open questions
 - **Does "every minute of its slot" include the moment when the slot ends?** Here it does, since that's the safer reading. A slot from 20:00 to 20:15 is checked at 20:00, 20:01 and so on through 20:15.
 - **Should the Moon and the planets move?** The spec has the organizer enter coordinates, so every object stays where it was entered. The Moon moves about half a degree an hour, so its coordinates should be the ones for the site and the middle of that night.
-- **Should the program watch its file?** It only notices that something else has changed or removed the file when it next saves. If the organizer quits with no further change, there's no NOT SAVED, and the file keeps what the other program left.
 
 ## Rules that must always hold
 1. An object is approved only if it clears that telescope's skyline at every minute of its slot.
@@ -27,4 +26,4 @@
 - The date is the day when the party opens, from 1900 to 2199. It closes the next day unless its closing time is later than its opening time. A time that the clocks show twice means the first, and one that they skip means the moment when they jump.
 - A longitude needs its sign or its side, and a right ascension that's a single number needs `h` or `d`, so that neither is misread.
 - The forms refuse a second object or telescope with the same name, in any case. An object can't be removed while it's in a lane.
-- If the file can't be written, or something else has changed it, the screen says NOT SAVED and the file is left alone. If that's still so at the end, the plan is printed and the exit code is 1, or the signal's if one stopped the program. A file that can't be read as a plan is never overwritten.
+- The file is checked every second and at the end, even if nothing was edited. If it can't be written, or something else has changed or removed it, the screen says NOT SAVED and the file is left alone. If that's still so at the end, the plan is printed and the exit code is 1, or the signal's if one stopped the program. A file that can't be read as a plan is never overwritten.

@@ -52,7 +52,7 @@ Each proof is about calls that return, and takes the computed positions of the o
 - A position is rounded to the nearest degree and the nearest point of the compass. That the right position goes in each place on a card is only tested.
 - Moving a slot or ordering a lane never loses, repeats or resizes a slot, and never changes the site, an object or a skyline. That the keys act on the selected slot or lane is only tested. Changing a telescope keeps its lane, and an object's slots follow it to a new name.
 - Undo brings back the last plan in the history and keeps the present one for redo, and the other way round. That each edit makes one step is only tested.
-- Only one function writes files. It only asks to replace contents that this copy of the program opened or tried to write, and it counts a plan as saved only once that has succeeded. That it's called after each change and at the end, and that the file reads back, are only tested.
+- Only one function writes files. It only asks to replace contents that this copy of the program opened or tried to write, and it reports a plan as saved only if that succeeded, or if it has just read the file and found it as this copy left it. That it's called after each change, every second and at the end, and that the file reads back, are only tested.
 
 ## What's checked as it runs
 - A file is refused if it has an unknown field, a value that's out of range, two objects with one name, or a slot whose object isn't listed. The program's own edits are proved never to make those last two.

@@ -29,12 +29,15 @@ const time_to_stop = 5s
 
 const save_interval = 250ms
 
+// How often a plan that's saved is checked to be still in its file.
+const check_interval = 1s
+
 type State { app: App, file: PlanFile }
 
 // Editing goes on after a failure, and the save is tried again.
 fn autosave(edit state: State) {
   current = (state.app.planner else return).plan()
-  if not state.file.holds(current) and ui.every("save", save_interval) {
+  if ui.every("save", if state.file.holds(current) { check_interval } else { save_interval }) {
     var problem: Text? = none
     state.file.save(current) catch e { problem = "{e}" }
     state.app.save_problem = problem

@@ -37,7 +37,8 @@ spec fn PlanFile.is_own(self, bytes: List<u8>?) -> Bool {
   bytes == @last_seen or bytes == @last_tried
 }
 
-// Fails with `changed` if another program has written to the file.
+// Makes sure that the file holds this plan, and writes it only if need be. Fails with `changed` if
+// another program has changed or removed the file.
 pub fn PlanFile.save(edit self, plan: Plan) {
   claim never uses files except [file_changes.snapshot, file_changes.Snapshot.replace_if_unchanged]
 
@@ -49,24 +50,26 @@ pub fn PlanFile.save(edit self, plan: Plan) {
   claim (old self).is_own(@last_seen) or @last_seen == plan.to_json().bytes
   claim (old self).is_own(@last_tried) or @last_tried == plan.to_json().bytes
 
-  // **No false comfort.** A plan counts as saved only once it has been written.
+  // **No false comfort.** A plan counts as saved only once it has been written, or if it was saved
+  // before and the file is still as this copy left it.
   claim @holds(plan) == succeeds
   claim if succeeds and not (old self).holds(plan) {
     file_changes.Snapshot.replace_if_unchanged returned _
   }
 
-  // Or else the file has just been read, and is still as this copy left it.
   claim if succeeds and file_changes.Snapshot.replace_if_unchanged never called {
     any file_changes.snapshot returned current { current.bytes == old @last_seen }
   }
 
   claim if fails { @saved is none }
 
-  if @holds(plan) { return }
-
-  @saved = none
+  was_saved = @saved.take()
   current = file_changes.snapshot(@path)
   if current.bytes != @last_seen and current.bytes != @last_tried { fail io.error(@path, :changed) }
+  if current.bytes == @last_seen and was_saved is some(saved) and saved == plan {
+    @saved = was_saved
+    return
+  }
 
   contents = plan.to_json().into_bytes()
   (@last_seen, @last_tried) = (current.bytes, contents)

@@ -35,6 +35,13 @@ test "a save that fails after it has replaced the file doesn't block the next on
   expect on_disk() == version(3)
 }
 
+test "a plan that's in its file already isn't written again, so a full disk doesn't matter" {
+  var file = PlanFile.open("plan.json")
+  Fs.free_bytes = 0
+  for _ in 0..2 { file.save(hilltop()) }
+  expect file.holds(hilltop()) and Fs.files["plan.json"] == hilltop_json
+}
+
 test "a plan that has been saved survives a power cut" (seed: u8) {
   var file = PlanFile.open("plan.json")
   file.save(version(1))

@@ -43,6 +43,16 @@ test "a change survives a kill a moment later" with scenarios {
   })
 }
 
+test "a change is saved within half a second, whenever it's made" with scenarios {
+  on_a_machine(() => {
+    app = open_plan()
+    wait(100ms * each(0..12))
+    app.type_text("+")
+    wait(500ms)
+    expect first_slot_minutes() == 30
+  })
+}
+
 test "changes are saved while the keys keep coming" with scenarios {
   on_a_machine(() => {
     app = open_plan()
