@@ -19,6 +19,10 @@ test "a final s after minutes is for seconds, and not for south" {
   expect Declination.read("41d16m09s") == Declination { arcseconds: 148_569 }
 }
 
+test "a capital S after minutes that are marked with a small m is for south" {
+  expect Latitude.read(each("33d 52m 08 S", "33d52m08S")) == Latitude { arcseconds: -121_928 }
+}
+
 test "what isn't a declination is refused" {
   text =
     each("", "-", "90 00 01", "5 60", "5.5 30", "1 2 3 4", "5h35m", "-5 S", "5 W", "1e1", "30'")
