@@ -50,6 +50,40 @@ test "a longitude has to say which side it's on" {
   expect Longitude.read(each("105.25", "181 E", "10 N", "-10 W")) is none
 }
 
+// Each way to write 33 52 08, and whether a side that follows it can only be a side.
+fn spelling() -> (Text, Bool) {
+  (degrees, minutes, seconds) =
+    each(("d", "m", "s"), ("D", "M", "S"), ("°", "m", "s"), ("°", "'", `"`), (":", ":", ""))
+
+  (before, after) = each(("", ""), ("", " "), (" ", " "))
+  last_mark = each("{before}{seconds}", "")
+  ("33{before}{degrees}{after}52{before}{minutes}{after}08{last_mark}", minutes != "M")
+}
+
+test "however an angle is written, it's never read as being on the other side of the equator" {
+  (angle, _) = spelling()
+  (text, sign) = each(
+    (angle, 1),
+    ("+{angle}", 1),
+    ("-{angle}", -1),
+    ("{angle}{each("N", " N", " n")}", 1),
+    ("{angle}{each(" S", " s")}", -1),
+  )
+
+  if Latitude.read(text) is some(latitude) { expect latitude.arcseconds == sign * 121_928 }
+  expect Declination.read(text)?.arcseconds == Latitude.read(text)?.arcseconds
+}
+
+test "however an angle is written, a sign or a clear side is enough, and both are refused" {
+  (angle, is_side_clear) = spelling()
+  expect Latitude.read("-{angle}") == Latitude { arcseconds: -121_928 }
+  expect Latitude.read("{angle} N") == Latitude { arcseconds: 121_928 }
+  if is_side_clear {
+    expect Latitude.read("{angle}{each("S", " S")}") == Latitude { arcseconds: -121_928 }
+    expect Latitude.read("{each("+", "-")}{angle} {each("N", "S")}") is none
+  }
+}
+
 test "each angle reads back as it's printed" (
   latitude: Latitude,
   longitude: Longitude,
