@@ -55,7 +55,8 @@ pub Longitude is FromText {
 
   // A longitude has to say which side it's on, since Americans often leave out the minus sign.
   fn read(text: Str) -> Longitude? {
-    if split_sign(text.trim().lower_ascii(), "e", "w").0 is none { return none }
+    typed = text.trim()
+    if split_sign(typed).0 is none and split_side(typed, "e", "w").0 is none { return none }
     Longitude { arcseconds: try HalfTurnOrLess.of(try read_signed(text, "e", "w")) }
   }
 }
@@ -94,23 +95,37 @@ fn degrees_text(arcseconds: HalfTurnOrLess) -> Text {
 
 // Reads degrees that may have a sign before them or a side after them, and returns arcseconds.
 fn read_signed(text: Str, positive: Str, negative: Str) -> Int? {
-  lower = text.trim().lower_ascii()
-  (sign, digits) = split_sign(lower, positive, negative)
+  (side, rest) = split_side(text.trim(), positive, negative)
+  (sign, digits) = split_sign(rest)
 
-  // Hours belong to a right ascension, and a sign with an S as well could mean either side.
-  if digits.contains("h") or (digits.ends_with("s") and not digits.contains("m")) { return none }
-  (sign else 1) * try in_seconds(try read_sexagesimal(digits))
+  // Hours belong to a right ascension, and a sign with a side as well could mean either.
+  if digits.contains("h") or (sign is not none and side is not none) { return none }
+
+  // With neither, the last letter of "5 d 23 m 28 s" could be for seconds or for south.
+  if sign is none and side is none and digits.ends_with(" s") { return none }
+  (sign else side else 1) * try in_seconds(try read_sexagesimal(digits))
 }
 
-fn split_sign(text: Str, positive: Str, negative: Str) -> (Int?, Text) {
+fn split_sign(text: Str) -> (Int?, Text) {
   if text.strip_prefix("+") is some(rest) { return (1, rest) }
   if (text.strip_prefix("-") else text.strip_prefix("−")) is some(rest) { return (-1, rest) }
-  if text.strip_suffix(positive) is some(rest) { return (1, rest) }
-
-  // In 5d23m28s the s is for seconds, and not for south.
-  is_seconds = negative == "s" and text.contains("m") and text.count("s") == 1
-  if text.strip_suffix(negative) is some(rest) and not is_seconds { return (-1, rest) }
   (none, text)
+}
+
+// The rest is returned in lower case.
+fn split_side(text: Str, positive: Str, negative: Str) -> (Int?, Text) {
+  lower = text.lower_ascii()
+  if lower.strip_suffix(positive) is some(rest) { return (1, rest) }
+  if lower.strip_suffix(negative) is some(rest) and not ends_in_seconds(text) { return (-1, rest) }
+  (none, lower)
+}
+
+// In 5d23m28s the s is for seconds, since it's the only one and it matches the m. In 5d23m28S it's
+// for south.
+fn ends_in_seconds(text: Str) -> Bool {
+  text.lower_ascii().count("s") == 1
+    and ((text.contains("m") and text.ends_with("s"))
+      or (text.contains("M") and text.ends_with("S")))
 }
 
 // Returns the place that a mark stands for: whole units, sixtieths or sixtieths of those.
