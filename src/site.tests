@@ -55,3 +55,6 @@ test "a zone is found by its name or its city" {
   expect find_zone(each("", "Atlantis", "America")) is none
   expect find_zone("Central") is none  // The US and Canada each have one.
 }
+
+// The database's Etc/GMT-7 is seven hours ahead of Greenwich.
+test "GMT-7 isn't taken for the city of Etc/GMT-7" { expect find_zone("GMT-7") is none }
