@@ -58,3 +58,14 @@ test "a zone is found by its name or its city" {
 
 // The database's Etc/GMT-7 is seven hours ahead of Greenwich.
 test "GMT-7 isn't taken for the city of Etc/GMT-7" { expect find_zone("GMT-7") is none }
+
+test "an offset that's typed as a zone is refused, or else means what it says" {
+  hours = each(-14..=14)
+  typed = "{each("GMT", "gmt", "UTC", "")}{if hours < 0 { "-" } else { "+" }}{hours.abs()}"
+  clocks = tzdata.load(find_zone(typed) else return) else panic("not a zone")
+  expect clocks.format("%H", Moment.epoch()) == hours.floor_mod(24).zero_pad(2)
+}
+
+test "every zone is found by its full name, so the site's form keeps the one that it has" {
+  for name in tzdata.names() { expect find_zone(name) == ZoneName.of(name) }
+}
