@@ -51,7 +51,11 @@ pub fn find_zone(typed: Str) -> ZoneName? {
     return ZoneName.of(name)
   }
 
-  cities = names.filter(name => name.lower_ascii().ends_with("/{wanted}"))
+  // The zones under Etc aren't cities, and the sign in Etc/GMT-7 is the opposite of the usual one.
+  cities = names.filter(name => {
+    not name.starts_with("Etc/") and name.lower_ascii().ends_with("/{wanted}")
+  })
+
   first = try cities.first()
   if cities.all(name => tzdata.tzif(name) == tzdata.tzif(first)) {
     ZoneName.of(first)
