@@ -115,3 +115,13 @@ test "a new plan's file is made once its site is entered" {
   Stdin.after(1s, "Beach\r33.87 S\r151.21 E\rsydney\r2027-06-05\r18:00\r21:00\rq")
   expect main() == 0 and Plan.from_json(Fs.files["plan.json"]).site.time_zone == "Australia/Sydney"
 }
+
+// A Mac's terminal sends Alt-B for Option-Left.
+test "Alt-B in a form goes back a word" {
+  run_as_written()
+  Stdin.after(1s, "nBig Dob\x1bb")
+  Stdin.after(2s, "new \r\rall 0\r\x03")
+  _ = main()
+  telescopes = Plan.from_json(Fs.files["plan.json"]).telescopes
+  expect telescopes.get(3)?.name == "Big new Dob" and telescopes[0].slots.size == 6
+}
