@@ -2,7 +2,7 @@
 import sockets { FakeSignals }
 import system { FakeDisk, FakeEnv, FakeLog, FakeStdin, FakeStdout }
 import unix { FakeTerminal }
-import ./samples { hilltop_json }
+import ./samples { hilltop, hilltop_json }
 
 fn disk_with_plan() -> FakeDisk {
   var disk = FakeDisk.new()
@@ -124,4 +124,14 @@ test "Alt-B in a form goes back a word" {
   _ = main()
   telescopes = Plan.from_json(Fs.files["plan.json"]).telescopes
   expect telescopes.get(3)?.name == "Big new Dob" and telescopes[0].slots.size == 6
+}
+
+test "no key that's pressed with Alt closes a form or changes the lanes behind it" {
+  run_as_written()
+  Stdin.after(1s, "nDob\rAnn")
+  Stdin.after(2s, "\x1b{Char(u8(each(32..=127)))}")
+  Stdin.after(3s, "\rall 0\r\x03")
+  _ = main()
+  telescopes = Plan.from_json(Fs.files["plan.json"]).telescopes
+  expect telescopes.get(3)?.name == "Dob" and telescopes[..3] == hilltop().telescopes
 }
