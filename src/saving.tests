@@ -53,6 +53,17 @@ test "a change is saved within half a second, whenever it's made" with scenarios
   })
 }
 
+// Ordering takes no simulated time, so the kill stands for a stop in the middle of a long search.
+test "a change that's made just before ordering survives a stop" with scenarios {
+  on_a_machine(() => {
+    app = open_plan()
+    app.type_text("+O")
+    wait(50ms)
+    app.signal(:kill)
+    expect first_slot_minutes() == 30
+  })
+}
+
 test "changes are saved while the keys keep coming" with scenarios {
   on_a_machine(() => {
     app = open_plan()
