@@ -64,6 +64,23 @@ test "a change that's made just before ordering survives a stop" with scenarios 
   })
 }
 
+test "whatever was changed is in the file before either search begins" with scenarios {
+  on_a_machine(() => {
+    keys = each("J", "L", "x", "b", "X", "a\r", "+-+", "t Two\x13", "s Two\x13")
+    unhurried = open_plan()
+    unhurried.type_text("{keys}q")
+    expect unhurried.wait_for_exit(10s) == 0
+    wanted = read_file("plan.json")
+
+    write_file("plan.json", hilltop_json)
+    app = open_plan()
+    app.type_text("{keys}{each("o", "O")}")
+    wait(50ms)
+    app.signal(:kill)
+    expect read_file("plan.json") == wanted
+  })
+}
+
 test "changes are saved while the keys keep coming" with scenarios {
   on_a_machine(() => {
     app = open_plan()
