@@ -37,7 +37,14 @@ type State { app: App, file: PlanFile }
 // Editing goes on after a failure, and the save is tried again.
 fn autosave(edit state: State) {
   current = (state.app.planner else return).plan()
-  if ui.every("save", if state.file.holds(current) { check_interval } else { save_interval }) {
+  var is_due =
+    ui.every("save", if state.file.holds(current) { check_interval } else { save_interval })
+  ui.intercept_keys(event => {
+    if view.may_be_slow(event) { is_due = true }
+    false
+  })
+
+  if is_due {
     var problem: Text? = none
     state.file.save(current) catch e { problem = "{e}" }
     state.app.save_problem = problem
@@ -50,8 +57,8 @@ fn run_on_screen(edit state: State) -> ui.Ending {
   options = ui.Options { uses_mouse: false }
   (ending, received) = terminal.full_screen(time_to_stop, screen => with ScreenIo = screen.io() {
     ui.run(edit state, options, (edit draft, edit provider) => with ui.View = edit provider {
+      autosave(edit draft)  // This comes first, to save before a slow key is acted on.
       view.show(edit draft.app)
-      autosave(edit draft)
     })
   })
 

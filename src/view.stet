@@ -1,5 +1,6 @@
 // Chooses what the screen shows, and what each key does there.
 import extra/term_ui as ui
+import extra/tui
 import ./app { App }
 import ./board
 import ./card_screen
@@ -29,6 +30,9 @@ pub fn show(edit state: App) {
   // The first form was canceled, so there's nothing to plan.
   if state.planner is none and state.form is none { ui.quit() }
 }
+
+// Ordering a very large night can take longer than the program is given to stop.
+pub fn may_be_slow(event: tui.Event) -> Bool { event is :key(:char('o' | 'O'), _) }
 
 fn show_board(edit state: App) {
   edit planner = state.planner else return
