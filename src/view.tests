@@ -1,5 +1,7 @@
+import ./cards
 import ./plan { Plan, Telescope }
 import ./samples { all_wrong, hilltop }
+import ./schedule { Schedule }
 
 // The program on a screen with no terminal.
 type Desk { app: App, session: ui.Session }
@@ -272,6 +274,11 @@ test "any telescope's or object's form that's handed in untouched changes nothin
   for index in 0..12 {
     expect plan_after("a" + "j".repeat(index) + "e\x13") == hilltop()
   }
+}
+
+test "a note that's pasted on two lines is printed as it reads" {
+  plan = plan_after("ae\r\r\r\r\x15\x1b[200~Use the 9 mm.\rLook for Titan.\x1b[201~\x13")
+  expect cards.printout(Schedule.of(plan)).contains("Use the 9 mm. Look for Titan.\n")
 }
 
 test "t changes only the selected telescope" {
