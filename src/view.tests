@@ -281,6 +281,13 @@ test "a note that's pasted on two lines is printed as it reads" {
   expect cards.printout(Schedule.of(plan)).contains("Use the 9 mm. Look for Titan.\n")
 }
 
+test "in any field of free text, any line break or tab counts as a space" {
+  to_field = each("s", "t", "t\r", "ae", "ae\r\r\r\r")
+  gap = each("\r", "\n", "\r\n", "\t")
+  expect plan_after("{to_field}\x15\x1b[200~One{gap}Two\x1b[201~\x13")
+    == plan_after("{to_field}\x15One Two\x13")
+}
+
 test "t changes only the selected telescope" {
   var wanted = hilltop()
   wanted.set_telescope(2, Telescope { ..wanted.telescopes[2], volunteer: "Ann" })
