@@ -26,5 +26,6 @@
 - The date is the day when the party opens, from 1900 to 2199. It closes the next day unless its closing time is later than its opening time. A time that the clocks show twice means the first, and one that they skip means the moment when they jump.
 - A time zone is a name in the zone database, or the last part of one, such as `Denver`. An offset such as `GMT-7` is refused. `MST` and `GMT` have no summer time.
 - A longitude needs its sign or its side, and a right ascension that's a single number needs `h` or `d`, so that neither is misread. A sign with a side as well is refused. A final `s` means south, unless it matches the `m` of the minutes, as in `5d23m28s`. With a space before it and no sign, that could be either, and is refused.
+- In a form, a line break or a tab counts as a space.
 - The forms refuse a second object or telescope with the same name, in any case. An object can't be removed while it's in a lane.
 - The file is checked every second and at the end, even if nothing was edited. If it can't be written, or something else has changed or removed it, the screen says NOT SAVED and the file is left alone. If that's still so at the end, the plan is printed and the exit code is 1, or the signal's if one stopped the program. A file that can't be read as a plan is never overwritten.

@@ -42,7 +42,10 @@ pub data Form { subject: Subject, title: Text, values: Map<Field, Text>, mistake
 
 pub data Mistake { field: Field, message: Text }
 
-fn Form.text(self, field: Field) -> Text { unicode.trim(@values[field]) }
+// An input takes line breaks and tabs, which the board and the printed cards can't show.
+fn Form.text(self, field: Field) -> Text {
+  unicode.trim(@values[field]).replace("\n", " ").replace("\t", " ")
+}
 
 fn Form.misread(self, field: Field) -> Mistake {
   typed = @text(field)
