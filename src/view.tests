@@ -126,6 +126,11 @@ test "a telescope needs a name of its own and a skyline" {
   expect screen_after("nBinoculars\r\rall 5, oaks 35\r").contains(`"oaks 35" isn't NAME FROM-TO`)
 }
 
+test "an obstacle's bearings aren't taken as part of the next one's name" {
+  expect screen_after("nBinoculars\r\roaks 60-120; 200-220 35\r")
+    .contains(`"oaks 60-120;" has bearings in its name.`)
+}
+
 test "changing a skyline keeps the lane, and judges it again" {
   screen = screen_after("t\r\r, tower S-SW 60\r")
   expect screen.contains("18:15 ✗ Saturn") and screen.contains("behind the tower at 18:15")
