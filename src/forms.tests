@@ -1,0 +1,24 @@
+import ./sky { Position }
+
+fn read_skyline(typed: Str) -> Skyline {
+  var form = Form.for_new_telescope()
+  form.values[:name] = "Dob"
+  form.values[:skyline] = typed
+  form.read_telescope([]).skyline
+}
+
+test "however an obstacle is mistyped, the skyline is refused or still has it" {
+  (from, to) = each(("60", "120"), ("60°", "120°"), ("60.5", "120.5"), ("NE", "SE"), ("ENE", "SE"))
+  span = "{from}{each("-", "\u{2013}", " - ", " to ", "..", "/", " ")}{to}"
+  oaks = each("oaks {span} 35", "oaks ({span}) 35", "oaks:{span}:35", "oaks all:35")
+  skyline = read_skyline("{oaks}{each(", ", "; ", " ", " and ", "\n")}roof 200-220 10") catch _ {
+    return
+  }
+
+  expect not skyline.is_cleared_by(Position { bearing: 9000, height: 3000 })
+}
+
+test "an obstacle's name may have a number or a direction in it" {
+  name = each("oaks", "Bob's 2 oaks", "building 7", "I-25 bridge", "E wing", "lot 3 lights", "")
+  expect read_skyline("{name} 60-120 35").obstacles.map(obstacle => obstacle.name) == [name]
+}
