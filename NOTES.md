@@ -15,7 +15,7 @@
 
 ## Other rules
 - Touching a skyline isn't clearing it, and an obstacle's edges are part of it. Refraction, which would lift a low object by up to half a degree, is ignored.
-- A telescope's form needs a skyline. A view with nothing in the way is `all 0`.
+- A telescope's form needs a skyline. A view with nothing in the way is `all 0`. The form also refuses an obstacle whose name has two bearings in a row, such as `oaks 60-120;` or `gate 3 N`, since that may be another obstacle that was mistyped. A file isn't checked for either.
 - Two entries are the same object if they're within 6′ of declination and 30 s of right ascension, or if both are of the kind `moon`. Their names don't matter.
 - One telescope may take up an object in the minute when another leaves it.
 - Only the skyline decides approval. Clashes, twilight, lateness and lack of variety are flagged beside it. No warning stops a change or keeps a slot off its card.

@@ -111,6 +111,10 @@ pub fn Form.read_telescope(self, other_names: [Name]) -> Telescope {
     fail Mistake { field: :skyline, message: "\"{bad.text}\" isn't NAME FROM-TO HEIGHT." }
   }
 
+  if trees.obstacles.first_where(obstacle => obstacle.has_bearings_in_name()) is some(odd) {
+    fail Mistake { field: :skyline, message: "\"{odd.name}\" has bearings in its name." }
+  }
+
   // A skyline that was skipped by accident would approve everything above the horizon.
   if trees.obstacles.is_empty() { fail @misread(:skyline) }
   Telescope { name, volunteer: @text(:volunteer), skyline: trees }

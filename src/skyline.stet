@@ -1,4 +1,5 @@
 // The trees and roofs around one telescope, written as in "all 10, oaks 60-120 35, roof W-N 25".
+import unicode
 import ./sky { CompassPoint, Position, full_turn, hundredths_per_degree }
 
 // All are whole degrees. North is 0 where an obstacle begins, and 360 where it ends.
@@ -85,6 +86,21 @@ fn read_bearing(text: Str) -> Int? {
 
   degrees = try text.trim_suffix("°").parse_digits(10)
   if degrees <= 360 { degrees } else { none }
+}
+
+// Two bearings in a row, however they're punctuated, are most likely another obstacle that was
+// mistyped. Only the form asks this, since saved plans may have such names.
+pub fn Obstacle.has_bearings_in_name(self) -> Bool {
+  var spaced = ""
+  for char in @name.lower_ascii().chars {
+    is_in_word = unicode.is_letter(char) or char.is_digit() or char is '\'' | '’'
+    spaced.push_char(if is_in_word { char } else { ' ' })
+  }
+
+  are_bearings = spaced.words()
+    .filter(word => word != "to")
+    .map(word => word == "all" or read_bearing(word) is not none)
+  any at in 1..are_bearings.size { are_bearings[at - 1] and are_bearings[at] }
 }
 
 fn Obstacle.text(self) -> Text {
