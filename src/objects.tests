@@ -11,6 +11,10 @@ test "two catalogs' coordinates for the Pleiades are the same object" {
   expect at("3 47 24", "24 07").is_same_as(at("3 47.0", "24 06"))
 }
 
+test "two entries for NGC 188, which are 1′ apart near the pole, are the same object" {
+  expect at("0 48 26", "85 15.3").is_same_as(at("0 47 28", "85 15"))
+}
+
 test "an object is the same on both sides of 0h" {
   expect at("23 59 50", "10").is_same_as(at("0 00 10", "10"))
 }
