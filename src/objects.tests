@@ -32,6 +32,39 @@ test "the limits are the same across 0h and the equator" {
   expect not at("23 59 45", "-0 03").is_same_as(at("0 00 15", "+0 03 01"))
 }
 
+// The angle between two entries in the sky, by the haversine formula.
+fn arcminutes_apart(a: SkyObject, b: SkyObject) -> F64 {
+  (first, second) = (a.declination.degrees().to_radians(), b.declination.degrees().to_radians())
+  east = (a.right_ascension.degrees() - b.right_ascension.degrees()).to_radians()
+  haversine =
+    ((first - second) / 2.0).sin().powi(2) + first.cos() * second.cos() * (east / 2.0).sin().powi(2)
+  2.0 * haversine.sqrt().asin().to_degrees() * 60.0
+}
+
+fn placed(seconds: Int, arcseconds: Int) -> SkyObject {
+  SkyObject {
+    ..at("0h", "0"),
+    right_ascension: RightAscension { seconds: seconds % 86_400 },
+    declination: Declination { arcseconds: arcseconds.clamp(-324_000, 324_000) },
+  }
+}
+
+test "anywhere in the sky, entries within 6′ are one object, and those 15′ apart aren't" {
+  from_pole = each(0, 60, 179, 180, 400, 1000, 2650, 17_000, 72_000, 160_000, 260_000, 324_000)
+  declination = each(1, -1) * (324_000 - from_pole)
+  first = placed(86_390, declination)
+  for north in -420..=420 by 60 {
+    var east = 0
+    while east <= 43_200 {
+      second = placed(86_390 + east, declination + north)
+      apart = arcminutes_apart(first, second)
+      if apart <= 6.0 { expect first.is_same_as(second) }
+      if apart >= 15.0 { expect not first.is_same_as(second) }
+      east += 1 + east / 50
+    }
+  }
+}
+
 test "close neighbors are different objects" {
   expect not at("9 55 33", "69 03 55").is_same_as(at("9 55 52", "69 40 47"))  // M81 and M82
   expect not at("2 19 00", "57 08").is_same_as(at("2 22 00", "57 08"))        // The Double Cluster
