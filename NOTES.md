@@ -16,7 +16,7 @@
 ## Other rules
 - Touching a skyline isn't clearing it, and an obstacle's edges are part of it. Refraction, which would lift a low object by up to half a degree, is ignored.
 - A telescope's form needs a skyline. A view with nothing in the way is `all 0`. The form also refuses an obstacle whose name has two bearings in a row, such as `oaks 60-120;` or `gate 3 N`, since that may be another obstacle that was mistyped. A file isn't checked for either.
-- Two entries are the same object if they're within 6′ of declination and 30 s of right ascension, or if both are of the kind `moon`. Their names don't matter.
+- Two entries are the same object if they're within 6′ of declination and 30 s of right ascension, or if both are of the kind `moon`. Toward a pole the 30 s widens, to 24 s × 90° divided by the nearer one's distance from the pole, so that any two within 6′ in the sky are one. Their names don't matter.
 - One telescope may take up an object in the minute when another leaves it.
 - Only the skyline decides approval. Clashes, twilight, lateness and lack of variety are flagged beside it. No warning stops a change or keeps a slot off its card.
 - The sky is too bright for the Moon until the Sun has set, for a planet until it's 3° down, for a star, a double or `other` until it's 6° down, and for the rest until it's 12° down.

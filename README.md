@@ -45,7 +45,7 @@ Each proof is about calls that return, and takes the computed positions of the o
 
 - An object is approved exactly when its position is above the horizon, and above or beside each of that telescope's obstacles, at every minute of its slot.
 - Slots in one lane never overlap. They run back to back from the opening, each for its own length.
-- Two slots are flagged as clashing exactly when different telescopes show one object in the same minute, and the warning names every such telescope. Two entries are one object exactly when both are the Moon, or they're within 6′ and 30 s.
+- Two slots are flagged as clashing exactly when different telescopes show one object in the same minute, and the warning names every such telescope. Two entries are one object exactly when both are the Moon, or their coordinates are within the limits in NOTES.md. That those limits take in everything within 6′ in the sky is only tested.
 - A slot is too bright exactly when the Sun is too high for its kind at any of its minutes, by the limits in NOTES.md. It's late exactly when it ends after closing, and lacks variety exactly when the last object in its lane was of the same kind.
 - A schedule's times and verdicts are always those of the plan that it holds.
 - A slot gets a warning for each of those faults that it has, and for no other. Its card has a line for each warning, and the printout has each line of each card. Laying a line out on paper or on the screen is only tested.

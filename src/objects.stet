@@ -34,18 +34,26 @@ pub fn SkyObject.position(self, night: Night, minute: Int) -> Position {
 }
 
 // **Same object.** Both are the Moon, or they're within 6′ of declination and 30 s of right
-// ascension, which wraps at 24h. The limits are those of NOTES.md, and not the constants below.
+// ascension, which wraps at 24h. Toward a pole, that becomes 24 s × 90° / the distance from the
+// pole. The limits are those of NOTES.md, and not the constants below.
 pub spec fn are_one_object(a: SkyObject, b: SkyObject) -> Bool {
   if a.kind is :moon and b.kind is :moon { return true }
 
   north = a.declination.arcseconds - b.declination.arcseconds
   east = a.right_ascension.seconds - b.right_ascension.seconds
-  -6 * 60 <= north <= 6 * 60 and any days in -1..=1 { -30 <= east + days * 24 * 60 * 60 <= 30 }
+  from_pole = 90 * 3600 - max(a.declination.arcseconds.abs(), b.declination.arcseconds.abs())
+  -6 * 60 <= north <= 6 * 60 and any days in -1..=1 {
+    apart = (east + days * 24 * 60 * 60).abs()
+    apart <= 30 or apart * from_pole <= 24 * 90 * 3600
+  }
 }
 
 // Catalogs differ by a few arcminutes about the middle of a large object.
 const same_within_arcseconds = 360
 const same_within_seconds = 30
+
+const arcseconds_to_pole = 324_000
+const arcseconds_per_second = 15
 
 // Goes by coordinates, so that M42 and the Orion Nebula count as one object. There's only one
 // Moon, though it may be entered twice because it moves.
@@ -57,12 +65,24 @@ pub fn SkyObject.is_same_as(self, other: SkyObject) -> Bool {
 
   if @kind is :moon and other.kind is :moon { return true }
 
-  seconds_apart = (@right_ascension.seconds - other.right_ascension.seconds).abs()
-  min(seconds_apart, 86_400 - seconds_apart) <= same_within_seconds
-    and (@declination.arcseconds - other.declination.arcseconds).abs() <= same_within_arcseconds
+  if (@declination.arcseconds - other.declination.arcseconds).abs() > same_within_arcseconds {
+    return false
+  }
+
+  one_way = (@right_ascension.seconds - other.right_ascension.seconds).abs()
+  seconds_apart = min(one_way, 86_400 - one_way)
+
+  // A second of right ascension covers less sky toward a pole. Shrinking it in a straight line, in
+  // place of a cosine, errs on the side of a clash and keeps this in whole numbers.
+  from_pole =
+    arcseconds_to_pole - max(@declination.arcseconds.abs(), other.declination.arcseconds.abs())
+  seconds_apart <= same_within_seconds
+    or seconds_apart * arcseconds_per_second * from_pole
+      <= same_within_arcseconds * arcseconds_to_pole
 }
 
 // If one volunteer is told about a clash, so is the other.
 pub proof fn sameness_is_mutual(a: SkyObject, b: SkyObject) {
   claim a.is_same_as(b) == b.is_same_as(a)
+  claim are_one_object(a, b) == are_one_object(b, a)
 }

@@ -3,7 +3,7 @@
 import ./bookings {
   Booking, is_timetable, never_overlap, show_one_object_at_once, stays_in_view, timetable,
 }
-import ./objects { Kind, are_one_object }
+import ./objects { Kind, are_one_object, sameness_is_mutual }
 import ./plan { Plan }
 import ./site { Night }
 import ./sky
@@ -240,5 +240,10 @@ pub proof fn shared_minute_is_flagged(
           == (theirs.right_ascension, theirs.declination)) {
     schedule.verdicts[a][a_row].clashing_lanes.has(b)
       and schedule.verdicts[b][b_row].clashing_lanes.has(a)
+  }
+
+  if schedule.bookings[a][a_row].object is some(mine)
+      and schedule.bookings[b][b_row].object is some(theirs) {
+    sameness_is_mutual(mine, theirs)
   }
 }
