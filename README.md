@@ -48,7 +48,7 @@ Each proof is about calls that return, and takes the computed positions of the o
 - Two slots are flagged as clashing exactly when different telescopes show one object in the same minute, and the warning names every such telescope. Two entries are one object exactly when both are the Moon, or their coordinates are within the limits in NOTES.md. That those limits take in everything within 6′ in the sky is only tested.
 - A slot is too bright exactly when the Sun is too high for its kind at any of its minutes, by the limits in NOTES.md. It's late exactly when it ends after closing, and lacks variety exactly when the last object in its lane was of the same kind.
 - A schedule's times and verdicts are always those of the plan that it holds.
-- A slot gets a warning for each of those faults that it has, and for no other. Its card has a line for each warning, and the printout has each line of each card. Laying a line out on paper or on the screen is only tested.
+- A slot gets a warning for each of those faults that it has, and for no other. Every slot is on its card, with its own warnings under its heading, and the printout has all the lines of each card, in order. Laying a line out on paper or on the screen is only tested.
 - A position is rounded to the nearest degree and the nearest point of the compass. That the right position goes in each place on a card is only tested.
 - Moving a slot or ordering a lane never loses, repeats or resizes a slot, and never changes the site, an object or a skyline. That the keys act on the selected slot or lane is only tested. Changing a telescope keeps its lane, and an object's slots follow it to a new name.
 - Undo brings back the last plan in the history and keeps the present one for redo, and the other way round. That each edit makes one step is only tested.

@@ -33,9 +33,14 @@ pub fn title(schedule: Schedule, lane: Size) -> Text {
 pub fn lines(schedule: Schedule, lane: Size) -> List<Line> {
   require lane < schedule.bookings.size
 
-  // **No hidden warning.** A card has every warning of every slot.
+  // **No hidden warning.** Every slot is on the card, with its own warnings under its heading.
   claim every row in 0..schedule.bookings[lane].size {
-    every warning in warnings.for_slot(schedule, lane, row) { result.has(warning_line(warning)) }
+    any at in 0..result.size {
+      result[at] == heading(schedule.bookings[lane][row], schedule.night)
+        and every index, warning in warnings.for_slot(schedule, lane, row) {
+          result.get(at + 1 + index) == warning_line(warning)
+        }
+    }
   }
 
   count = schedule.bookings[lane].size
@@ -50,6 +55,7 @@ fn slot_lines(schedule: Schedule, lane: Size, row: Size) -> List<Line> {
   require lane < schedule.bookings.size, row < schedule.bookings[lane].size
 
   // The warnings come straight after the heading.
+  claim result.first() == heading(schedule.bookings[lane][row], schedule.night)
   claim every index, warning in warnings.for_slot(schedule, lane, row) {
     result.get(1 + index) == warning_line(warning)
   }
@@ -111,8 +117,9 @@ pub fn printout(schedule: Schedule) -> Text {
 fn page(schedule: Schedule, lane: Size) -> Text {
   require lane < schedule.bookings.size
 
-  // No line of the card is left off the paper.
+  // No line of the card is left off the paper, even if it's the same as an earlier one.
   claim every line in lines(schedule, lane) { result.contains(printed(line)) }
+  claim result.ends_with(lines(schedule, lane).map(printed).join(""))
 
   top: List<Text> = [
     title(schedule, lane),
