@@ -24,7 +24,7 @@ Plans what each of a club's telescopes shows on a public night. Each telescope h
     tmp/lineup tmp/party.json            # press O to mend this sample's faults
     tmp/lineup tmp/party.json --cards    # prints the cards, a page each
 
-Name a file that doesn't exist to start a new plan. Changes are saved as you make them.
+Name a file that doesn't exist to start a new plan. Changes are saved as you make them. If the screen says NOT SAVED and you can't mend the cause, quit with `q`, which prints the plan for you to keep. Closing the terminal would lose it.
 
 | Keys | What they do |
 |-|-|
