@@ -312,3 +312,17 @@ test "only a new date brings the reminder, which covers the Moon and comets too"
   screen = screen_after("aje\r\x15{kind}\x13qs\r\r\r\r\x152027-03-13\x13")
   expect screen.contains("for the new date: Saturn, Albireo")
 }
+
+const victoria_keys = "Beacon Hill\r48.44 N\r123.29 W\rVictoria\r2027-01-09\r19:00\r21:00\r"
+
+test "Australia's Victoria is refused for Canada's, where the Orion Nebula is behind the firs" {
+  var desk = Desk.empty()
+  screen = desk.press(victoria_keys)
+  expect desk.app.planner is none
+  expect screen.contains("Australia/Victoria") and screen.contains("check the longitude too")
+  expect screen.contains("Time zone       Victoria") and screen.contains("123.29 W")
+
+  _ = desk.press("\x15America/Vancouver\x13nDob\r\rall 10, firs 60-150 35\r")
+  expect desk.press("anOrion Nebula\rneb\r5 35 17\r-5 23 28\r\r\r")
+    .contains("NOT APPROVED: it's behind the firs at 19:00")
+}
