@@ -4,7 +4,6 @@
 - **Does "every minute of its slot" include the moment when the slot ends?** Here it does, since that's the safer reading. A slot from 20:00 to 20:15 is checked at 20:00, 20:01 and so on through 20:15. Nothing is checked between those, so an object that's nearly overhead can pass behind a thin mast unnoticed.
 - **Should the Moon and the planets move?** The spec has the organizer enter coordinates, so every object stays where it was entered. The Moon moves about half a degree an hour, so its coordinates should be the ones for the site and the middle of that night. Even so, two hours from then it's a degree off, and may go behind the trees four minutes before its approval says. The other ways are to work out its position, or to give it a margin.
 - **May the program write a second file, to rescue a plan that it can't save?** It writes only the file that it's given. While the screen says NOT SAVED, quitting prints the plan, but closing the terminal or a kill loses the unsaved changes. That's an exception to rule 7. A copy beside the file would cover it unless the disk is full, and would need wider limits in package.stet.
-- **Should a time zone that's far from the site be refused?** Any zone is accepted anywhere, since some clubs plan in UTC. So `Victoria` means Australia's, even at a Canadian site, and only the zone's letters in the heading show it.
 
 ## Rules that must always hold
 1. An object is approved only if it clears that telescope's skyline at every minute of its slot.
@@ -14,6 +13,7 @@
 5. Moving or ordering objects never loses one, repeats one or changes how long it's shown.
 6. A volunteer's card points to where the object really is, and never hides a warning.
 7. My plan isn't lost, whether the program is stopped, the disk is full or the file is open twice.
+8. I never see a board or a card whose zone doesn't fit the site without being told.
 
 ## Other rules
 - Touching a skyline isn't clearing it, and an obstacle's edges are part of it. Refraction, which would lift a low object by up to half a degree, is ignored.
@@ -27,6 +27,8 @@
 - A slot lasts from a minute to a day, and includes the time to swing the telescope. A new one is as long as the one before it, or 15 minutes in an empty lane.
 - The date is the day when the party opens, from 1900 to 2199. It closes the next day unless its closing time is later than its opening time. A time that the clocks show twice means the first, and one that they skip means the moment when they jump.
 - A time zone is a name in the zone database, or the last part of one, such as `Denver`. An offset such as `GMT-7` is refused. `MST` and `GMT` have no summer time.
+- A zone fits a site if its clocks, when the party opens, are at most 4 hours from the time that the longitude gives, at 15° an hour from Greenwich. They're compared the short way round a 24-hour clock. `UTC` and `Etc/UTC` fit everywhere, but other names for that time, such as `GMT`, don't.
+- The site's form refuses a zone that doesn't fit, even if only another field was changed. A file with such a zone still opens, prints and saves, with its times and verdicts worked out as usual.
 - A longitude needs its sign or its side, and a right ascension that's a single number needs `h` or `d`, so that neither is misread. A sign with a side as well is refused. A final `s` means south, unless it matches the `m` of the minutes, as in `5d23m28s`. With a space before it and no sign, that could be either, and is refused.
 - In a form, a line break or a tab counts as a space.
 - The forms refuse a second object or telescope with the same name, in any case. An object can't be removed while it's in a lane.

@@ -40,6 +40,8 @@ Name a file that doesn't exist to start a new plan. Changes are saved as you mak
 
 A skyline is a list of obstacles, as in `all 10, oaks 60-120 35, gym roof NW-NE 25`. Each has an optional name, the bearings that it covers going clockwise from true north, and its height in whole degrees. An object's coordinates are for J2000, as in `5 35 17` and `-5 23 28`. Enter the Moon's and the planets' for that night.
 
+The site's form refuses a time zone that's more than 4 hours from the time that the longitude gives, unless it's `UTC`. If a file has such a zone, the board and every card say CHECK THE TIME ZONE. A wrong zone within 4 hours isn't caught.
+
 ## What's proved
 Each proof is about calls that return, and takes the computed positions of the objects and the Sun as given.
 
@@ -49,6 +51,7 @@ Each proof is about calls that return, and takes the computed positions of the o
 - A slot is too bright exactly when the Sun is too high for its kind at any of its minutes, by the limits in NOTES.md. It's late exactly when it ends after closing, and lacks variety exactly when the last object in its lane was of the same kind.
 - A schedule's times and verdicts are always those of the plan that it holds.
 - A slot gets a warning for each of those faults that it has, and for no other. Every slot is on its card, with its own warnings under its heading, and the printout has all the lines of each card, in order. Laying a line out on paper or on the screen is only tested.
+- A zone fits exactly when it's UTC, or its clocks at the opening are within 4 hours of the longitude's time. The site's form never accepts one that doesn't fit, and every printed card of such a plan has a warning. That the form accepts the others, the warning's words and place, and showing it on the screen are only tested.
 - A position is rounded to the nearest degree and the nearest point of the compass. That the right position goes in each place on a card is only tested.
 - Moving a slot or ordering a lane never loses, repeats or resizes a slot, and never changes the site, an object or a skyline. That the keys act on the selected slot or lane is only tested. Changing a telescope keeps its lane, and an object's slots follow it to a new name.
 - Undo brings back the last plan in the history and keeps the present one for redo, and the other way round. That each edit makes one step is only tested.

@@ -20,6 +20,10 @@ pub fn show(planner: Planner) {
   (schedule, cursor) = (planner.schedule, planner.cursor)
   ui.with_size((_, rows) => {
     header(schedule)
+    if warnings.for_zone(schedule) is some(warning) {
+      ui.column(padding: (1, 0), () => ui.text(warning, style: styles.bad))
+    }
+
     ui.canvas((edit frame) => lanes.draw(edit frame, schedule, cursor))
     if rows >= fewest_rows_for_chart and planner.selected_telescope() is some(telescope) {
       booking = schedule.bookings[cursor.lane].get(cursor.row)

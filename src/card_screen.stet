@@ -4,11 +4,13 @@ import extra/tui { Style }
 import ./cards { Emphasis }
 import ./schedule { Schedule }
 import ./styles
+import ./warnings
 
 pub fn show(schedule: Schedule, lane: Size) {
   lines = cards.lines(schedule, lane)
   ui.panel(cards.title(schedule, lane), height: :fill, padding: (1, 0), () => {
     ui.label("{schedule.plan.site.name} · {schedule.night.heading()}")
+    if warnings.for_zone(schedule) is some(warning) { ui.text(warning, style: styles.bad) }
     ui.separator()
 
     // Each card has its own name, so that it opens at its top.

@@ -121,13 +121,15 @@ fn page(schedule: Schedule, lane: Size) -> Text {
   claim every line in lines(schedule, lane) { result.contains(printed(line)) }
   claim result.ends_with(lines(schedule, lane).map(printed).join(""))
 
-  top: List<Text> = [
+  // **No silent zone.** A zone that doesn't fit the site is on every page.
+  claim if warnings.for_zone(schedule) is some(warning) { result.contains(safe_to_print(warning)) }
+
+  var top: List<Text> = [
     title(schedule, lane),
     "{schedule.plan.site.name} · {schedule.night.heading()}",
-    "Bearings are clockwise from true north. A fist at arm's length is about 10°.",
-    "",
   ]
-
+  if warnings.for_zone(schedule) is some(warning) { top.push(warning) }
+  top.append(["Bearings are clockwise from true north. A fist at arm's length is about 10°.", ""])
   (top.map(text => safe_to_print(text)) + lines(schedule, lane).map(printed)).join("")
 }
 

@@ -4,7 +4,7 @@ import unicode
 import ./angles { Declination, Latitude, Longitude, RightAscension }
 import ./objects { Kind, Name, SkyObject }
 import ./plan { Telescope }
-import ./site { ClockTime, PartyDate, Site }
+import ./site { ClockTime, Night, PartyDate, Site }
 import ./skyline { Skyline }
 
 pub table Field   | label: Str        | hint: Str {
@@ -76,7 +76,9 @@ pub fn Form.for_site(current: Site) -> Form {
 }
 
 pub fn Form.read_site(self) -> Site {
-  Site {
+  claim if succeeds { Night.at(result).zone_fits }
+
+  entered = Site {
     name: Name.of(@text(:name)) else fail @misread(:name),
     latitude: Latitude.read(@text(:latitude)) else fail @misread(:latitude),
     longitude: Longitude.read(@text(:longitude)) else fail @misread(:longitude),
@@ -85,6 +87,18 @@ pub fn Form.read_site(self) -> Site {
     opens: ClockTime.read(@text(:opens)) else fail @misread(:opens),
     closes: ClockTime.read(@text(:closes)) else fail @misread(:closes),
   }
+
+  if not Night.at(entered).zone_fits {
+    fail Mistake {
+      field: :time_zone,
+      message: """
+        {entered.time_zone} is more than 4 hours from this longitude's time.
+        Either may be the mistake, so check the longitude too.
+        """,
+    }
+  }
+
+  entered
 }
 
 fn read_date(text: Str) -> PartyDate? { PartyDate.of(try Date.parse(text)) }

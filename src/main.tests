@@ -2,7 +2,7 @@
 import sockets { FakeSignals }
 import system { FakeDisk, FakeEnv, FakeLog, FakeStdin, FakeStdout }
 import unix { FakeTerminal }
-import ./samples { hilltop, hilltop_json }
+import ./samples { hilltop, hilltop_json, hilltop_json_with }
 
 fn disk_with_plan() -> FakeDisk {
   var disk = FakeDisk.new()
@@ -55,6 +55,20 @@ test "--cards says so if there's no plan" {
   Fs.files.clear()
   Env.arguments.push("--cards")
   expect main() == 1 and Log.lines.any(line => line.contains("no such file"))
+}
+
+test "a file whose zone doesn't fit still prints, with a warning on each card" {
+  Fs.files["plan.json"] = hilltop_json_with("America/Denver", "Etc/GMT-7")
+  Env.arguments.push("--cards")
+  expect main() == 0 and Stdout.out.utf8_lossy().count("\nCHECK THE TIME ZONE: Etc/GMT-7 ") == 3
+}
+
+test "a file whose zone doesn't fit still opens and saves" {
+  run_as_written()
+  Fs.files["plan.json"] = hilltop_json_with("America/Denver", "Etc/GMT-7")
+  Stdin.after(1s, "+q")
+  expect main() == 0 and first_slot_minutes() == 30
+  expect Fs.files["plan.json"].contains("Etc/GMT-7")
 }
 
 fn first_slot_minutes() -> Int {

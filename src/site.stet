@@ -64,15 +64,23 @@ pub fn find_zone(typed: Str) -> ZoneName? {
   }
 }
 
+// These are in arcseconds of longitude, at 15° an hour.
+const full_turn = 360 * 3600
+const widest_zone_gap = 4 * 15 * 3600
+
 pub type Night {
   pub readonly observer: Observer,
   // How many minutes the party is open for.
   pub readonly length: Int,
+  // If it doesn't, the zone or the longitude is probably a mistake.
+  pub readonly zone_fits: Bool,
   opening: Moment,
   clocks: Zone,
 }
 
 pub fn Night.at(site: Site) -> Night {
+  claim result.zone_fits == fits(site, result.clocks.offset_at(result.opening).seconds)
+
   clocks = tzdata.load(site.time_zone) else panic("a ZoneName is in the database")
   opening = moment_of(clocks, site.date, site.opens)
   closes_same_day = (site.closes.hour, site.closes.minute) > (site.opens.hour, site.opens.minute)
@@ -81,9 +89,23 @@ pub fn Night.at(site: Site) -> Night {
   Night {
     observer: Observer { latitude: site.latitude, longitude: site.longitude },
     length: (closing - opening).seconds() / 60,
+    zone_fits: fits(site, clocks.offset_at(opening).seconds),
     opening,
     clocks,
   }
+}
+
+// Whether the site's zone suits its longitude, when its clocks are this far ahead of Greenwich.
+fn fits(site: Site, seconds_ahead: zone.OffsetSeconds) -> Bool {
+  // **A zone fits** if it's UTC, or if its clocks are at most 4 hours from the longitude's time,
+  // leaving aside whole days. The sky turns 15 arcseconds in a second.
+  claim result
+    == (site.time_zone == "UTC" or site.time_zone == "Etc/UTC" or any days in -8..=8 {
+      (15 * (seconds_ahead + days * 24 * 3600) - site.longitude.arcseconds).abs() <= 15 * 4 * 3600
+    })
+
+  gap = (15 * seconds_ahead - site.longitude.arcseconds).floor_mod(full_turn)
+  site.time_zone is "UTC" | "Etc/UTC" or min(gap, full_turn - gap) <= widest_zone_gap
 }
 
 // A time that the clocks show twice means the first. One that they skip means the moment when they

@@ -3,7 +3,7 @@ import tzdata
 import ./angles { Longitude }
 import ./cards
 import ./plan { Plan, Telescope }
-import ./samples { all_wrong, hilltop }
+import ./samples { all_wrong, hilltop, hilltop_json_with }
 import ./schedule { Schedule }
 import ./site { ClockTime, Night, PartyDate, Site, ZoneName }
 
@@ -402,4 +402,35 @@ test "a zone fits up to exactly four hours away, at the opening, and across the 
     date: PartyDate.of(Date.parse(date) else panic("not a date")) else panic("too far off"),
     opens: ClockTime.read(opens) else panic("not a time"),
   })
+}
+
+test "a longitude on the wrong side is refused, unless the zone becomes UTC too" {
+  var desk = Desk()
+  expect desk.press("s\r\r\x15105.27 E\x13").contains("America/Denver is more than 4 hours from")
+  expect desk.app.planner?.plan() == hilltop()
+
+  screen = desk.press("\x15UTC\x13")
+  expect screen.contains("18:15-20:45 UTC") and not screen.contains("CHECK THE TIME ZONE")
+}
+
+fn Desk.with_far_zone(size: (Int, Int)) -> Desk {
+  plan = Plan.from_json(hilltop_json_with("America/Denver", "Etc/GMT-7"))
+  Desk { app: App.new(plan), session: ui.Session.new(size) }
+}
+
+test "the warning about a file's zone goes when it's mended, and comes back with an undo" {
+  var desk = Desk.with_far_zone((80, 24))
+  expect desk.press("").contains("CHECK THE TIME ZONE: Etc/GMT-7")
+  expect desk.press("s\r\r\r\x15Denver\x13") == screen_after("")
+  expect desk.press("u").contains("CHECK THE TIME ZONE: Etc/GMT-7")
+}
+
+test "the warning about a zone is whole on a small screen, and stays as a card scrolls" {
+  var desk = Desk.with_far_zone((each(30, 80), each(8, 24)))
+  screen = desk.press(each("", "jjjjj", "XXX", "c", "c\x1b[F"))
+  expect screen.replace("│", " ")
+    .words()
+    .list()
+    .join(" ")
+    .contains("CHECK THE TIME ZONE: Etc/GMT-7")
 }

@@ -21,6 +21,14 @@ pub Warning is Shown {
   fn text(self) -> Text { "{@concern.title}: {@detail}" }
 }
 
+// This one is about the whole night, so it goes at the head of the board and of every card.
+pub fn for_zone(schedule: Schedule) -> Text? {
+  claim (result is none) == Night.at(schedule.plan.site).zone_fits
+
+  if schedule.night.zone_fits { return none }
+  "CHECK THE TIME ZONE: {schedule.plan.site.time_zone} doesn't fit the longitude"
+}
+
 // Whether this is among the things that are wrong with a slot. A Schedule's claims say when each
 // part of a verdict is true.
 pub spec fn applies(concern: Concern, booking: Booking, verdict: Verdict) -> Bool {
