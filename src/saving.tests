@@ -9,7 +9,8 @@ import ./plan { Place, Plan }
 import ./samples { hilltop, hilltop_json, hilltop_json_with }
 
 fn on_a_machine(story: fn()) {
-  scenarios.run(main.main, autostart: false, () => {
+  scenarios.run(main.main, autostart: false, settings: ["HOME=/home/ann"], () => {
+    write_file("/home/ann/.profile", "")
     write_file("plan.json", hilltop_json)
     story()
   })
@@ -174,5 +175,45 @@ test "whatever fails, the file has the old plan or the new one" with scenarios {
     })
 
     expect first_slot_minutes() == 30 or (first_slot_minutes() == 25 and exit_code != 0)
+  })
+}
+
+const rescue_folder = "/home/ann/star-party-rescue"
+
+// Returns the names in the rescue folder.
+fn rescue_copies() -> List<Text> {
+  paths = main_host().edit_disk(disk => disk.files.keys())
+  paths.filter_map(path => copy try path.strip_prefix("{rescue_folder}/"))
+}
+
+fn rescued_plan(name: Str) -> Plan {
+  Plan.from_json(read_file("{rescue_folder}/{name}") else panic("there's no such copy"))
+}
+
+// Makes a change that's saved, and then one that can't be.
+fn edit_a_removed_file() -> HostProcess {
+  app = open_plan()
+  app.type_text("+")
+  expect becomes_true(1s, () => first_slot_minutes() == 30)
+  remove_file("plan.json")
+  app.type_text("jJ")
+  wait(2s)
+  app
+}
+
+test "closing the terminal at NOT SAVED leaves a rescue copy, and so does a kill" with scenarios {
+  on_a_machine(() => {
+    app = edit_a_removed_file()
+    app.signal(each(:hup, :kill))
+    _ = app.wait_for_exit(10s)
+    expect rescue_copies().size == 1 and read_file("plan.json") is none
+
+    cards = scenarios.run_command("{rescue_folder}/{rescue_copies()[0]} --cards").stdout
+    expect cards.lines().filter(line => line.starts_with("1")).first_items(4) == [
+      "10-inch Dob · Maya",
+      "18:15-18:45  Saturn (planet)",
+      "18:45-19:10  Andromeda (galaxy)",
+      "19:10-19:35  Orion Nebula (nebula)",
+    ]
   })
 }
