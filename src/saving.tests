@@ -217,3 +217,96 @@ test "closing the terminal at NOT SAVED leaves a rescue copy, and so does a kill
     ]
   })
 }
+
+// What the organizer, another program or the disk may do while a plan is open.
+type Step =
+  | lengthen
+  | undo
+  | look
+  | pause
+  | remove_plan
+  | overwrite_plan
+  | fill_disk
+  | free_disk
+  | remove_copies
+  | overwrite_copies
+
+type Stop = kill | hang_up | quit
+
+const not_ours = "Somebody else wrote this."
+
+fn holds(path: Str, wanted: Plan) -> Bool { read_file(path) == wanted.to_json() }
+
+// The last plan has to be in the file or in one rescue copy, unless the disk is full and the screen
+// says so. Nobody else's copy may be touched.
+fn expect_nothing_lost(steps: [Step], stop: Stop) {
+  on_a_machine(() => {
+    var others: List<Text> = ["plan-earlier.json"]
+    write_file("{rescue_folder}/{others[0]}", not_ours)
+    write_file("plan.json", hilltop().to_json())
+    app = open_plan()
+
+    var added = 0, is_changed = false, is_full = false
+    for step in steps {
+      own = rescue_copies().filter(name => not others.has(name))
+      match step {
+        :lengthen => {
+          app.type_text(".")
+          (added, is_changed) = (added + 1, true)
+        }
+        :undo => {
+          app.type_text("u")
+          added = max(added - 1, 0)
+        }
+        :look => app.type_text("jk")
+        :pause => wait(1100ms)
+        :remove_plan => remove_file("plan.json")
+        :overwrite_plan => write_file("plan.json", not_ours)
+        :fill_disk | :free_disk => {
+          is_full = step is :fill_disk
+          main_host().edit_disk(disk => disk.free_bytes = if is_full { 0 } else { 1_000_000 })
+        }
+        :remove_copies => for name in own { remove_file("{rescue_folder}/{name}") }
+        :overwrite_copies => for name in own {
+          write_file("{rescue_folder}/{name}", not_ours)
+          others.push(name)
+        }
+      }
+
+      wait(110ms)
+    }
+
+    // Only a kill needs time first.
+    if stop is :kill { wait(1500ms) }
+    last_screen = screen(app)
+    match stop {
+      :kill => app.signal(:kill)
+      :hang_up => app.signal(:hup)
+      :quit => app.type_text("q")
+    }
+
+    expect app.wait_for_exit(10s) is not none
+    for name in others { expect read_file("{rescue_folder}/{name}") == not_ours }
+
+    var wanted = hilltop()
+    wanted.resize_slot(Place { lane: 0, row: 0 }, 25 + added)
+    own = rescue_copies().filter(name => not others.has(name))
+    if holds("plan.json", wanted) or not is_changed {
+      expect own.is_empty()
+    } else if own is [name] and holds("{rescue_folder}/{name}", wanted) {
+      expect (if stop is :kill { last_screen } else { app.terminal_output() }).contains(name)
+    } else {
+      expect is_full and own.size <= 1
+      if stop is :kill { expect last_screen.contains("couldn't be written either") }
+    }
+  })
+}
+
+test "no change is lost, whatever follows a save that fails" with scenarios {
+  trouble = each(Step.remove_plan, :fill_disk)
+  expect_nothing_lost([:lengthen, trouble, :pause, each(Step.all), each(Step.all)], each(Stop.all))
+}
+
+test "no change is lost, whatever happens" (steps: List<Step>, stop: Stop) with scenarios {
+  expect_nothing_lost(steps.first_items(12), stop)
+}
