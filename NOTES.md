@@ -3,7 +3,6 @@
 ## Open questions
 - **Does "every minute of its slot" include the moment when the slot ends?** Here it does, since that's the safer reading. A slot from 20:00 to 20:15 is checked at 20:00, 20:01 and so on through 20:15. Nothing is checked between those, so an object that's nearly overhead can pass behind a thin mast unnoticed.
 - **Should the Moon and the planets move?** The spec has the organizer enter coordinates, so every object stays where it was entered. The Moon moves about half a degree an hour, so its coordinates should be the ones for the site and the middle of that night. Even so, two hours from then it's a degree off, and may go behind the trees four minutes before its approval says. The other ways are to work out its position, or to give it a margin.
-- **May the program write a second file, to rescue a plan that it can't save?** It writes only the file that it's given. While the screen says NOT SAVED, quitting prints the plan, but closing the terminal or a kill loses the unsaved changes. That's an exception to rule 7. A copy beside the file would cover it unless the disk is full, and would need wider limits in package.stet.
 
 ## Rules that must always hold
 1. An object is approved only if it clears that telescope's skyline at every minute of its slot.
@@ -12,8 +11,10 @@
 4. The times and warnings that I see are for the plan as it is now, and not as it was before my last change.
 5. Moving or ordering objects never loses one, repeats one or changes how long it's shown.
 6. A volunteer's card points to where the object really is, and never hides a warning.
-7. My plan isn't lost, whether the program is stopped, the disk is full or the file is open twice.
+7. My plan isn't lost, whether the program is stopped, the disk is full or the file is open twice. The exception is when it can't be saved, and there's no home folder or the rescue copy can't be written either. Closing the terminal or a kill then loses the unsaved changes.
 8. I never see a board or a card whose zone doesn't fit the site without being told.
+9. A change that I've made is soon in my file or in a rescue copy, or the screen says that it's in neither.
+10. A rescue copy never overwrites anything that this run didn't write.
 
 ## Other rules
 - Touching a skyline isn't clearing it, and an obstacle's edges are part of it. Refraction, which would lift a low object by up to half a degree, is ignored.
@@ -33,3 +34,8 @@
 - In a form, a line break or a tab counts as a space.
 - The forms refuse a second object or telescope with the same name, in any case. An object can't be removed while it's in a lane.
 - The file is checked every second and at the end, even if nothing was edited. If it can't be written, or something else has changed or removed it, the screen says NOT SAVED and the file is left alone. If that's still so at the end, the plan is printed and the exit code is 1, or the signal's if one stopped the program. A file that can't be read as a plan is never overwritten.
+- A run keeps a rescue copy only once it has changed the plan, which includes entering a new plan's site and a change that was undone. The copy is written as promptly as a save. `--cards` never writes one.
+- The rescue folder is made when it's first needed, for its owner alone. A missing home folder is never made.
+- A copy's name is that of the plan's file without its ending, then a dash, eight random hex digits and `.json`. The first part is cut short only if the whole would pass 255 bytes.
+- A run never changes or removes another's copy. If something else changes or removes its own, it starts a new one under a new name. If its own can't be removed after a save, it tries again every second and at the end, and then leaves it.
+- If a copy was written but can't be brought up to date, the screen and the last message say so, and name it as an earlier one.

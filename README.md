@@ -24,7 +24,9 @@ Plans what each of a club's telescopes shows on a public night. Each telescope h
     tmp/lineup tmp/party.json            # press O to mend this sample's faults
     tmp/lineup tmp/party.json --cards    # prints the cards, a page each
 
-Name a file that doesn't exist to start a new plan. Changes are saved as you make them. If the screen says NOT SAVED and you can't mend the cause, quit with `q`, which prints the plan for you to keep. Closing the terminal would lose it.
+Name a file that doesn't exist to start a new plan. Changes are saved as you make them.
+
+While the screen says NOT SAVED, your changes go to a rescue copy in `star-party-rescue` in your home folder, and the screen says where. It's an ordinary plan file, which you can open or move into place. It's removed if your own file is saved again. If the screen says that the copy couldn't be written either, quit with `q`, which prints the plan for you to keep. Closing the terminal would then lose it.
 
 | Keys | What they do |
 |-|-|

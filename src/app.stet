@@ -1,26 +1,37 @@
 // What's open on the screen, and what happens when a form is handed in.
+import io
 import ./forms { Form, Mistake }
 import ./objects { Name }
 import ./plan { Place, Plan }
 import ./planner { Planner }
+import ./rescue
 import ./site { Site }
 
 pub type Screen = board | objects | cards | help
 
+// `rescue` is none if nothing has been changed, since there's then nothing to rescue.
+pub data SaveProblem { error: io.Error, rescue: rescue.Outcome? }
+
 pub data App {
   // There's no plan until the site has been entered.
   planner: Planner?,
+  is_new_plan: Bool = false,
   screen: Screen = :board,
   selected_object: Size = 0,
   form: Form? = none,
   // Shown until the next key.
   notice: Text = "",
-  save_problem: Text? = none,
+  save_problem: SaveProblem? = none,
 }
 
 pub fn App.new(take saved: Plan?) -> App {
-  existing = saved else return App { planner: none, form: Form.for_new_site() }
+  existing = saved else return App { planner: none, is_new_plan: true, form: Form.for_new_site() }
   App { planner: Planner.new(existing) }
+}
+
+// Whether the organizer has done more than look. Entering a new plan's site counts.
+pub fn App.has_changes(self) -> Bool {
+  @planner is some(planner) and (@is_new_plan or planner.has_history())
 }
 
 // Puts the open form into the plan and closes it, or else leaves it open and returns its mistake.

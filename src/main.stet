@@ -2,14 +2,17 @@
 //
 // Plans what each telescope shows at a star party, and prints the volunteers' cards.
 import cli
+import file_details
 import io
 import screen_io { ScreenIo }
+import system
 import terminal
 import extra/term_ui as ui
-import ./app { App }
+import ./app { App, SaveProblem }
 import ./cards
 import ./plan { Plan }
 import ./plan_file { PlanFile }
+import ./rescue { Rescue }
 import ./schedule { Schedule }
 import ./view
 
@@ -21,8 +24,14 @@ data Options {
 
 Options is cli.Cli { file as "FILE" }
 
-// Nothing writes a file but the one function whose claims say when it may.
-claim never uses files except [files.read, PlanFile.save]
+// Nothing writes or removes a file but the two functions whose claims say when they may.
+claim never uses files except [
+  files.read,
+  PlanFile.save,
+  PlanFile.remove,
+  file_details.make_folder,
+  io.sync_parent,
+]
 
 // How long the program has to finish after a signal such as SIGTERM.
 const time_to_stop = 5s
@@ -32,7 +41,20 @@ const save_interval = 250ms
 // How often a plan that's saved is checked to be still in its file.
 const check_interval = 1s
 
-type State { app: App, file: PlanFile }
+type State { app: App, file: PlanFile, rescue: Rescue }
+
+// Puts the plan in its file, or else in the rescue copy, and records which for the screen.
+fn State.save(edit self) {
+  current = (@app.planner else return).plan()
+  @file.save(current) catch error {
+    outcome = if @app.has_changes() { some(@rescue.keep(current)) } else { none }
+    @app.save_problem = SaveProblem { error, rescue: outcome }
+    return
+  }
+
+  @app.save_problem = none
+  @rescue.discard()
+}
 
 // Editing goes on after a failure, and the save is tried again.
 fn autosave(edit state: State) {
@@ -44,11 +66,7 @@ fn autosave(edit state: State) {
     false
   })
 
-  if is_due {
-    var problem: Text? = none
-    state.file.save(current) catch e { problem = "{e}" }
-    state.app.save_problem = problem
-  }
+  if is_due { state.save() }
 }
 
 // Takes over the terminal, runs the view until it ends, and then puts the terminal back.
@@ -69,16 +87,17 @@ fn run_on_screen(edit state: State) -> ui.Ending {
 
 fn edit_plan(path: Path) -> u8 {
   file = PlanFile.open(path) catch e { return io.report(1, "lineup: can't read the plan: {e}") }
-  var state = State { app: App.new(file.saved), file }
+  var state = State { app: App.new(file.saved), file, rescue: Rescue.new(path) }
   ending = run_on_screen(edit state) catch e {
     return io.report(1, "lineup: can't use the terminal: {e}")
   }
 
-  if state.app.planner is some(planner) {
-    state.file.save(planner.plan()) catch e {
-      Console.print(planner.plan().to_json())
-      return io.report(1, "lineup: can't save the plan, so it's printed above: {e}")
-    }
+  state.save()
+  if state.app.planner is some(planner) and state.app.save_problem is some(problem) {
+    Console.print(planner.plan().to_json())
+    Log.line("lineup: can't save the plan, so it's printed above: {problem.error}")
+    if problem.rescue is some(outcome) { Log.line("lineup: {system.unquoted_line("{outcome}")}") }
+    return 1
   }
 
   match ending {

@@ -5,12 +5,17 @@ import io
 import ./plan { Plan }
 
 pub type PlanFile {
-  path: Path,
+  pub readonly path: Path,
   // What the file is known to hold. It's none if there's no file, or if a save has failed.
   pub readonly saved: Plan?,
   last_seen: List<u8>?,
   // A save that failed may still have replaced the file.
   last_tried: List<u8>?,
+}
+
+// For a name that should be free. If it isn't, saving fails.
+pub fn PlanFile.new(take path: Path) -> PlanFile {
+  PlanFile { path, saved: none, last_seen: none, last_tried: none }
 }
 
 pub fn PlanFile.open(take path: Path) -> PlanFile {
@@ -75,4 +80,19 @@ pub fn PlanFile.save(edit self, plan: Plan) {
   (@last_seen, @last_tried) = (current.bytes, contents)
   current.replace_if_unchanged(@path, contents)
   (@last_seen, @saved) = (contents, plan)
+}
+
+// Reads the file. Returns none if it's missing, or if something else has changed it.
+pub fn PlanFile.find_own(self) -> file_changes.Snapshot? {
+  current = file_changes.snapshot(@path)
+  is_own = current.bytes == @last_seen or current.bytes == @last_tried
+  if is_own and current.bytes is not none { current } else { none }
+}
+
+// Removes the file, unless something else has changed it.
+pub fn PlanFile.remove(self) {
+  claim never uses files except [file_changes.snapshot, file_changes.Snapshot.remove_if_unchanged]
+  claim before file_changes.Snapshot.remove_if_unchanged(removed, _) { @is_own(removed.bytes) }
+
+  if @find_own() is some(current) { current.remove_if_unchanged(@path) }
 }

@@ -32,6 +32,9 @@ pub fn Planner.new(take plan: Plan) -> Planner {
 
 pub fn Planner.plan(self) -> read Plan { @schedule.plan }
 
+// Whether the plan has ever been edited, even if that was undone.
+pub fn Planner.has_history(self) -> Bool { not @past.is_empty() or not @future.is_empty() }
+
 pub fn Planner.selected_slot(self) -> Slot? { @plan().slot_at(@cursor) }
 
 pub fn Planner.selected_telescope(self) -> read Telescope? { @plan().telescopes.get(@cursor.lane) }

@@ -5,7 +5,7 @@ import server/scenarios {
   wait, write_file,
 }
 import ./main
-import ./plan { Place, Plan }
+import ./plan { Place, Plan, Slot }
 import ./samples { hilltop, hilltop_json, hilltop_json_with }
 
 fn on_a_machine(story: fn()) {
@@ -179,6 +179,7 @@ test "whatever fails, the file has the old plan or the new one" with scenarios {
 }
 
 const rescue_folder = "/home/ann/star-party-rescue"
+const not_ours = "Somebody else wrote this."
 
 // Returns the names in the rescue folder.
 fn rescue_copies() -> List<Text> {
@@ -218,6 +219,68 @@ test "closing the terminal at NOT SAVED leaves a rescue copy, and so does a kill
   })
 }
 
+fn first_rescued_slot(name: Str) -> Slot { rescued_plan(name).telescopes[0].slots[0] }
+
+test "of four runs on one file, each that has a change it can't save names a copy of its own"
+    with scenarios {
+  on_a_machine(() => {
+    (first, second, third, fourth) = (open_plan(), open_plan(), open_plan(), open_plan())
+    first.type_text("+")
+    wait(1s)
+    second.type_text("-")
+    third.type_text("x")
+    wait(each(0s, 2s))
+    apps = [first, second, third, fourth]
+    for app in apps { app.type_text("q") }
+    expect apps.map(app => app.wait_for_exit(10s)) == [some(0), 1, 1, 1]
+    expect first_slot_minutes() == 30 and rescue_copies().size == 2
+
+    named = apps.map(app => {
+      message = app.terminal_output().cut_text("printed above").1 else ""
+      rescue_copies().filter(name => message.contains("{rescue_folder}/{name}"))
+    })
+
+    expect named.map(names => names.size) == [0, 1, 1, 0]
+    expect first_rescued_slot(named[1][0]) == Slot { object: "Saturn", minutes: 20 }
+    expect first_rescued_slot(named[2][0]).object == "Orion Nebula"
+  })
+}
+
+test "once the plan is saved again, this run's copy goes and an earlier run's stays"
+    with scenarios {
+  on_a_machine(() => {
+    edit_a_removed_file().signal(:kill)
+    earlier = rescue_copies()[0]
+    contents = read_file("{rescue_folder}/{earlier}")
+
+    write_file("plan.json", hilltop_json)
+    app = open_plan()
+    main_host().edit_disk(disk => disk.denied = ["plan.json"])
+    app.type_text("+")
+    wait(1s)
+    expect screen(app).contains("NOT SAVED") and rescue_copies().size == 2
+
+    main_host().edit_disk(disk => disk.denied = [])
+    wait(1s)
+    expect not screen(app).contains("NOT SAVED") and not screen(app).contains("escue")
+    expect first_slot_minutes() == 30 and rescue_copies() == [earlier]
+    expect read_file("{rescue_folder}/{earlier}") == contents
+  })
+}
+
+test "a file that has the rescue folder's name is left alone, and the screen says there's no copy"
+    with scenarios {
+  on_a_machine(() => {
+    write_file(rescue_folder, not_ours)
+    app = edit_a_removed_file()
+    expect screen(app).contains("NOT SAVED") and screen(app).contains("There's no rescue copy")
+
+    app.type_text("q")
+    expect app.wait_for_exit(10s) == 1 and app.terminal_output().contains(`"minutes": 30`)
+    expect read_file(rescue_folder) == not_ours
+  })
+}
+
 // What the organizer, another program or the disk may do while a plan is open.
 type Step =
   | lengthen
@@ -232,8 +295,6 @@ type Step =
   | overwrite_copies
 
 type Stop = kill | hang_up | quit
-
-const not_ours = "Somebody else wrote this."
 
 fn holds(path: Str, wanted: Plan) -> Bool { read_file(path) == wanted.to_json() }
 

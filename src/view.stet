@@ -1,7 +1,7 @@
 // Chooses what the screen shows, and what each key does there.
 import extra/term_ui as ui
 import extra/tui
-import ./app { App }
+import ./app { App, SaveProblem }
 import ./board
 import ./card_screen
 import ./form_dialog
@@ -17,7 +17,7 @@ pub fn show(edit state: App) {
     false
   })
 
-  if state.save_problem is some(problem) { ui.label(" NOT SAVED: {problem}", style: styles.bad) }
+  if state.save_problem is some(problem) { show_save_problem(problem) }
   match state.screen {
     :board => show_board(edit state)
     :objects => show_objects(edit state)
@@ -33,6 +33,13 @@ pub fn show(edit state: App) {
 
 // Ordering a very large night can take longer than the program is given to stop.
 pub fn may_be_slow(event: tui.Event) -> Bool { event is :key(:char('o' | 'O'), _) }
+
+fn show_save_problem(problem: SaveProblem) {
+  ui.column(padding: (1, 0), style: styles.bad, () => {
+    ui.label("NOT SAVED: {problem.error}")
+    if problem.rescue is some(outcome) { ui.text("{outcome}") }
+  })
+}
 
 fn show_board(edit state: App) {
   edit planner = state.planner else return

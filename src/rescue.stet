@@ -1,0 +1,87 @@
+// This run's rescue copy: a second plan file, in the home folder, for while the plan's own file
+// can't be saved.
+import file_details
+import io
+import settings
+import ./plan { Plan }
+import ./plan_file { PlanFile }
+
+// Most disks allow no more bytes than this in a file's name.
+const longest_name = 255
+
+pub type Rescue {
+  // It's none if there's no home folder.
+  folder: Path?,
+  // The name of the plan's own file, without its ending.
+  stem: Text,
+  file: PlanFile? = none,
+}
+
+// Where the copy is, or why it couldn't be written and where any earlier one still is.
+pub type Outcome = kept(path: Text) | failed(reason: Text, earlier_path: Text?)
+
+pub Outcome is Shown {
+  fn text(self) -> Text {
+    match self {
+      :kept(path) => "Rescue copy: {path}"
+      :failed(reason, none) => "There's no rescue copy. It couldn't be written either: {reason}"
+      :failed(reason, some(path)) =>
+        "The rescue copy couldn't be written either: {reason}. An earlier one is in {path}"
+    }
+  }
+}
+
+pub fn Rescue.new(plan_path: Path) -> Rescue {
+  name = if plan_path.name() is some(found) { "{found}" } else { "plan" }
+  (stem, _) = name.cut_last('.')
+  Rescue {
+    folder: settings.path("HOME/star-party-rescue") catch _ { none },
+    stem: if stem.is_empty() { name } else { stem },
+  }
+}
+
+// Makes sure that the copy holds this plan, and writes it only if need be.
+pub fn Rescue.keep(edit self, plan: Plan) -> Outcome {
+  folder = copy @folder else return :failed("there's no home folder", none)
+  path = (@write(folder, plan) catch io.Error { reason: :changed, .. } {
+    // Something else has changed or removed the copy, so that name is no longer this run's.
+    @file = none
+    @write(folder, plan)
+  }) catch e {
+    return :failed("{e.reason}", @earlier_path())
+  }
+
+  :kept(path)
+}
+
+fn Rescue.write(edit self, folder: Path, plan: Plan) -> Text {
+  // A number that's counted could be taken by another run, after someone removed this one's copy.
+  if @file is none {
+    ending = "-{Random.below(1 << 32).hex(8)}.json"
+    name = @stem.first_bytes(longest_name - ending.size) + ending
+    @file = PlanFile.new("{folder}/{name}")
+  }
+
+  edit file = @file else panic("it has just been named")
+  if file.saved is none { make_folder(folder) }
+  file.save(plan)
+  file.path.display()
+}
+
+// Unlike `io.make_folders`, this never makes the home folder. It's private, as the plan may be.
+fn make_folder(folder: Path) {
+  file_details.make_folder(folder, 0o700, durable: false) catch io.Error { reason: :exists, .. } {}
+  io.sync_parent(folder)
+}
+
+fn Rescue.earlier_path(self) -> Text? {
+  file = try @file
+  found = file.find_own() catch _ { none }
+  found.map(_ => file.path.display())
+}
+
+// Removes the copy, if there is one. If that fails, the next call tries again.
+pub fn Rescue.discard(edit self) {
+  (@file else return).remove() catch _ { return }
+  @file = none
+}
