@@ -18,15 +18,15 @@ pub type Rescue {
 }
 
 // Where the copy is, or why it couldn't be written and where any earlier one still is.
-pub type Outcome = kept(path: Text) | failed(reason: Text, earlier_path: Text?)
+pub type Outcome = kept(place: Text) | failed(reason: Text, earlier_place: Text?)
 
 pub Outcome is Shown {
   fn text(self) -> Text {
     match self {
-      :kept(path) => "Rescue copy: {path}"
+      :kept(place) => "Rescue copy: {place}"
       :failed(reason, none) => "There's no rescue copy. It couldn't be written either: {reason}"
-      :failed(reason, some(path)) =>
-        "The rescue copy couldn't be written either: {reason}. An earlier one is in {path}"
+      :failed(reason, some(place)) =>
+        "The rescue copy couldn't be written either: {reason}. An earlier one is in {place}"
     }
   }
 }
@@ -43,15 +43,15 @@ pub fn Rescue.new(plan_path: Path) -> Rescue {
 // Makes sure that the copy holds this plan, and writes it only if need be.
 pub fn Rescue.keep(edit self, plan: Plan) -> Outcome {
   folder = copy @folder else return :failed("there's no home folder", none)
-  path = (@write(folder, plan) catch io.Error { reason: :changed, .. } {
+  place = (@write(folder, plan) catch io.Error { reason: :changed, .. } {
     // Something else has changed or removed the copy, so that name is no longer this run's.
     @file = none
     @write(folder, plan)
   }) catch e {
-    return :failed("{e.reason}", @earlier_path())
+    return :failed("{e.reason}", @earlier_place())
   }
 
-  :kept(path)
+  :kept(place)
 }
 
 fn Rescue.write(edit self, folder: Path, plan: Plan) -> Text {
@@ -65,7 +65,12 @@ fn Rescue.write(edit self, folder: Path, plan: Plan) -> Text {
   edit file = @file else panic("it has just been named")
   if file.saved is none { make_folder(folder) }
   file.save(plan)
-  file.path.display()
+  place_of(file)
+}
+
+// The home folder's own path is left out, so that this usually fits on one row of the screen.
+fn place_of(file: PlanFile) -> Text {
+  "~/star-party-rescue/{file.path.name() else panic("a copy has a name")}"
 }
 
 // Unlike `io.make_folders`, this never makes the home folder. It's private, as the plan may be.
@@ -74,10 +79,10 @@ fn make_folder(folder: Path) {
   io.sync_parent(folder)
 }
 
-fn Rescue.earlier_path(self) -> Text? {
+fn Rescue.earlier_place(self) -> Text? {
   file = try @file
   found = file.find_own() catch _ { none }
-  found.map(_ => file.path.display())
+  found.map(_ => place_of(file))
 }
 
 // Removes the copy, if there is one. If that fails, the next call tries again.

@@ -237,7 +237,7 @@ test "of four runs on one file, each that has a change it can't save names a cop
 
     named = apps.map(app => {
       message = app.terminal_output().cut_text("printed above").1 else ""
-      rescue_copies().filter(name => message.contains("{rescue_folder}/{name}"))
+      rescue_copies().filter(name => message.contains("~/star-party-rescue/{name}"))
     })
 
     expect named.map(names => names.size) == [0, 1, 1, 0]
@@ -278,6 +278,29 @@ test "a file that has the rescue folder's name is left alone, and the screen say
     app.type_text("q")
     expect app.wait_for_exit(10s) == 1 and app.terminal_output().contains(`"minutes": 30`)
     expect read_file(rescue_folder) == not_ours
+  })
+}
+
+test "the copy is named after the file, and its place can be read at 80 columns, even behind a form"
+    with scenarios {
+  on_a_machine(() => {
+    long = "night".repeat(20)
+    (path, stem) = each(
+      ("club/jan.9.json", "jan.9"),
+      ("party", "party"),
+      (".plan", ".plan"),
+      ("{long}.json", long[..]),
+    )
+
+    write_file(path, hilltop_json)
+    app = start_command(path, has_terminal: true)
+    wait(1s)
+    remove_file(path)
+    app.type_text(each("+", "+c", "+s"))
+    wait(1s)
+    [name] = rescue_copies() else panic("there isn't one copy")
+    expect name.starts_with("{stem}-") and screen(app).starts_with(" NOT SAVED")
+    expect screen(app).words().list().join("").contains("Rescuecopy:~/star-party-rescue/{name}")
   })
 }
 
