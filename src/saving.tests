@@ -394,3 +394,97 @@ test "no change is lost, whatever follows a save that fails" with scenarios {
 test "no change is lost, whatever happens" (steps: List<Step>, stop: Stop) with scenarios {
   expect_nothing_lost(steps.first_items(12), stop)
 }
+
+test "the copy follows a change within half a second, and before a search begins" with scenarios {
+  on_a_machine(() => {
+    app = edit_a_removed_file()
+    wait(100ms * each(0..12))
+    (keys, delay) = each(("kk.", 500ms), ("kk.O", 50ms))
+    app.type_text(keys)
+    wait(delay)
+    app.signal(:kill)
+    expect rescue_copies().map(first_rescued_slot) == [Slot { object: "Saturn", minutes: 31 }]
+  })
+}
+
+test "a change that was undone is still rescued, and so is a new plan that has only its site"
+    with scenarios {
+  on_a_machine(() => {
+    (path, keys) = each(
+      ("plan.json", "+u"),
+      ("no/such/folder.json", "Hilltop Park\r40 N\r105 W\rDenver\r2027-01-09\r18:15\r20:45\r"),
+    )
+
+    app = start_command(path, has_terminal: true)
+    wait(1s)
+    remove_file("plan.json")
+    app.type_text(keys)
+    wait(1s)
+    expect rescue_copies().map(name => rescued_plan(name).site.name) == ["Hilltop Park"]
+  })
+}
+
+test "the rescue folder isn't made by a run that saves, only looks or prints" with scenarios {
+  on_a_machine(() => {
+    (looking, saving) = (open_plan(), open_plan())
+    saving.type_text("+q")
+    looking.type_text("jlc\x1b[Cqs\x13ur")
+    wait(2s)
+    expect screen(looking).contains("NOT SAVED") and not screen(looking).contains("escue")
+
+    looking.type_text("q")
+    expect looking.wait_for_exit(10s) == 1 and saving.exit_code() == 0
+    expect scenarios.run_command("plan.json --cards").exit_code == 0
+    expect not main_host().edit_disk(disk => disk.is_folder(rescue_folder))
+  })
+}
+
+test "a copy that has fallen behind isn't passed off as the latest, and catches up" with scenarios {
+  on_a_machine(() => {
+    app = edit_a_removed_file()
+    name = rescue_copies()[0]
+    main_host().edit_disk(disk => disk.free_bytes = 0)
+    app.type_text("kk+")
+    wait(1s)
+    words = screen(app).words().list().join(" ")
+    expect words.contains("couldn't be written either") and words.contains("An earlier one is in")
+    expect not words.contains("Rescue copy:") and first_rescued_slot(name).minutes == 30
+
+    has_room = each(false, true)
+    if has_room { main_host().edit_disk(disk => disk.free_bytes = 1_000_000) }
+    app.type_text("q")
+    expect app.wait_for_exit(10s) == 1 and rescue_copies() == [name]
+    expect app.terminal_output().lines().last() is some(last)
+      and last.ends_with(name)
+      and last.contains("An earlier one") == not has_room
+    expect first_rescued_slot(name).minutes == if has_room { 35 } else { 30 }
+  })
+}
+
+test "two runs that need a copy at the same moment each get their own" with scenarios {
+  on_a_machine(() => {
+    apps = [open_plan(), open_plan()]
+    remove_file("plan.json")
+    for app in apps { app.type_text("+q") }
+    expect apps.map(app => app.wait_for_exit(10s)) == [some(1), 1]
+    expect rescue_copies().map(name => first_rescued_slot(name).minutes) == [30, 30]
+  })
+}
+
+test "whatever fails, the copy has the old plan or the new one, and only the new if it says so"
+    with scenarios {
+  on_a_machine(() => {
+    app = edit_a_removed_file()
+    simulate(() => {
+      app.type_text("kk+q")
+      _ = app.wait_for_exit(10m)
+    })
+
+    // A save that's cut short may leave its hidden draft.
+    [name] =
+      rescue_copies().filter(name => not name.starts_with(".")) else panic("there isn't one copy")
+    is_promised = app.terminal_output().contains("lineup: Rescue copy:")
+    minutes = first_rescued_slot(name).minutes
+    expect minutes == 35 or (minutes == 30 and not is_promised)
+  })
+}
