@@ -45,6 +45,24 @@ type State { app: App, file: PlanFile, rescue: Rescue }
 
 // Puts the plan in its file, or else in the rescue copy, and records which for the screen.
 fn State.save(edit self) {
+  // **Saved, rescued or told.** A plan that isn't in its file is flagged. If it has been changed,
+  // it's in the rescue copy, or that's flagged too.
+  claim identical(@app, App { ..old @app, save_problem: @app.save_problem })
+  claim if @app.planner is some(planner) {
+    match @app.save_problem {
+      none => @file.holds(planner.plan())
+      some(problem) => not @file.holds(planner.plan()) and match problem.rescue {
+        none => not @app.has_changes()
+        some(:kept(_)) => @rescue.holds(planner.plan())
+        some(:failed(_, _)) => Rescue.keep called
+      }
+    }
+  }
+
+  // A run that has only looked writes no copy, and a copy goes only once the plan is in its file.
+  claim before Rescue.keep(_, _) { (old @app).has_changes() }
+  claim before Rescue.discard(_) { last PlanFile.save returned _ }
+
   current = (@app.planner else return).plan()
   @file.save(current) catch error {
     outcome = if @app.has_changes() { some(@rescue.keep(current)) } else { none }
@@ -107,6 +125,8 @@ fn edit_plan(path: Path) -> u8 {
 }
 
 fn print_cards(path: Path) -> u8 {
+  claim never uses files except [files.read]
+
   saved = Plan.from_json(io.read(path)) catch e {
     return io.report(1, "lineup: can't read the plan: {e}")
   }

@@ -15,6 +15,8 @@ pub type PlanFile {
 
 // For a name that should be free. If it isn't, saving fails.
 pub fn PlanFile.new(take path: Path) -> PlanFile {
+  claim result.saved is none and result.last_seen is none and result.last_tried is none
+
   PlanFile { path, saved: none, last_seen: none, last_tried: none }
 }
 

@@ -25,6 +25,10 @@ pub type Planner {
   past: List<Version> = [],
   future: List<Version> = [],
 }
+  // No change is ever forgotten, so a plan that needs rescuing can't pass for one that doesn't.
+  claim every method {
+    if (old self).has_history() or @schedule.plan != old @schedule.plan { @has_history() }
+  }
 
 pub fn Planner.new(take plan: Plan) -> Planner {
   Planner { schedule: Frozen.of(Schedule.of(plan)) }
@@ -77,6 +81,8 @@ fn Planner.version(self) -> Version {
 }
 
 fn Planner.show(edit self, take plan: Plan, cursor: Place) {
+  proved require @has_history()
+
   @cursor = nearest_place(plan, cursor.lane, cursor.row)
   @schedule = Frozen.of(Schedule.of(plan))
 }

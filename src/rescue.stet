@@ -40,8 +40,16 @@ pub fn Rescue.new(plan_path: Path) -> Rescue {
   }
 }
 
+pub spec fn Rescue.holds(self, plan: Plan) -> Bool { @file is some(file) and file.holds(plan) }
+
 // Makes sure that the copy holds this plan, and writes it only if need be.
 pub fn Rescue.keep(edit self, plan: Plan) -> Outcome {
+  // **No false comfort.** It's reported as kept only if it has just been saved or found saved.
+  claim if result is :kept(_) { @holds(plan) and PlanFile.save returned _ }
+
+  // Opening a file would make its contents count as this run's own, to be written over.
+  claim PlanFile.open never called
+
   folder = copy @folder else return :failed("there's no home folder", none)
   place = (@write(folder, plan) catch io.Error { reason: :changed, .. } {
     // Something else has changed or removed the copy, so that name is no longer this run's.
