@@ -58,8 +58,8 @@ Each proof is about calls that return, and takes the computed positions of the o
 - Moving a slot or ordering a lane never loses, repeats or resizes a slot, and never changes the site, an object or a skyline. That the keys act on the selected slot or lane is only tested. Changing a telescope keeps its lane, and an object's slots follow it to a new name.
 - Undo brings back the last plan in the history and keeps the present one for redo, and the other way round. That each edit makes one step is only tested.
 - Only one function writes files. It only asks to replace contents that this copy of the program opened or tried to write, and it reports a plan as saved only if that succeeded, or if it has just read the file and found it as this copy left it. That it's called after each change, every second and at the end, and that the file reads back, are only tested.
-- The rescue copy is written by that function too, starting from a name that's taken to be free. Only one function removes files, and it only asks to remove contents that this copy of the program opened or tried to write. That it's only used on the rescue copy is only tested.
-- After each attempt to save, the plan is in its file or is recorded as not saved. If it's not saved and has ever been edited, a rescue copy was tried, and is recorded as kept only if it holds this plan. No copy is tried before the first edit or by `--cards`, and one is removed only after a save has succeeded. That a copy is written whenever it can be, its name, its removal and what the screen says are only tested.
+- That function writes the rescue copy too, and never takes a file that was already there for its own copy. Only one function removes files, and it only asks to remove contents that this copy of the program opened or tried to write.
+- After each attempt to save, the plan is in its file or is recorded as not saved. If it's not saved, and is new or has ever been edited, a rescue copy has been tried, which is recorded as kept only if it holds this plan. An attempt that fails doesn't discard the copy, and `--cards` changes no file. That a copy is written whenever it can be, that a run that only looks writes none, the copy's name and removal, and what the screen says are only tested.
 
 ## What's checked as it runs
 - A file is refused if it has an unknown field, a value that's out of range, two objects with one name, or a slot whose object isn't listed. The program's own edits are proved never to make those last two.

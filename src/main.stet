@@ -52,7 +52,7 @@ fn State.save(edit self) {
     match @app.save_problem {
       none => @file.holds(planner.plan())
       some(problem) => not @file.holds(planner.plan()) and match problem.rescue {
-        none => not @app.has_changes()
+        none => not @app.is_new_plan and not planner.has_history()
         some(:kept(_)) => @rescue.holds(planner.plan())
         some(:failed(_, _)) => Rescue.keep called
       }
@@ -61,7 +61,7 @@ fn State.save(edit self) {
 
   // A run that has only looked writes no copy, and a copy goes only once the plan is in its file.
   claim before Rescue.keep(_, _) { (old @app).has_changes() }
-  claim before Rescue.discard(_) { last PlanFile.save returned _ }
+  claim before Rescue.discard(_) { last PlanFile.save returned _ and Rescue.keep never called }
 
   current = (@app.planner else return).plan()
   @file.save(current) catch error {
