@@ -1,8 +1,7 @@
 # Notes
 
 ## Open questions
-- **Does "every minute of its slot" include the moment when the slot ends?** Here it does, since that's the safer reading. A slot from 20:00 to 20:15 is checked at 20:00, 20:01 and so on through 20:15. Nothing is checked between those, so an object that's nearly overhead can pass behind a thin mast unnoticed.
-- **Should the Moon and the planets move?** The spec has the organizer enter coordinates, so every object stays where it was entered. The Moon moves about half a degree an hour, so its coordinates should be the ones for the site and the middle of that night. Even so, two hours from then it's a degree off, and may go behind the trees four minutes before its approval says. The other ways are to work out its position, or to give it a margin.
+None.
 
 ## Rules that must always hold
 1. An object is approved only if it clears that telescope's skyline at every minute of its slot.
@@ -17,6 +16,8 @@
 10. A rescue copy never overwrites anything that this run didn't write.
 
 ## Other rules
+- A slot is checked at each whole minute, including its last, and not between them. One from 20:00 to 20:15 is checked at 20:00, 20:01 and so on through 20:15.
+- The Moon and the planets stay at the coordinates entered, like every other object.
 - Touching a skyline isn't clearing it, and an obstacle's edges are part of it. Refraction, which would lift a low object by up to half a degree, is ignored.
 - A telescope's form needs a skyline. A view with nothing in the way is `all 0`. The form also refuses an obstacle whose name has two bearings in a row, such as `oaks 60-120;` or `gate 3 N`, since that may be another obstacle that was mistyped. A file isn't checked for either.
 - Two entries are the same object if they're within 6′ of declination and 30 s of right ascension, or if both are of the kind `moon`, which is only for the Earth's. Toward a pole the 30 s widens, to 24 s × 90° divided by the nearer one's distance from the pole, so that any two within 6′ in the sky are one. Their names don't matter.
