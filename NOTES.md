@@ -14,6 +14,9 @@ None.
 8. I never see a board or a card whose zone doesn't fit the site without being told.
 9. A change that I've made is soon in my file or in a rescue copy, or the screen says that it's in neither.
 10. A rescue copy never overwrites anything that this run didn't write.
+11. No search ever changes a pinned slot's telescope or start.
+12. `P` never breaks one of its five limits, and never leaves the night worse than it was.
+13. `P` never loses, repeats or resizes a slot, and changes nothing but where the slots are.
 
 ## Other rules
 - A slot is checked at each whole minute, including its last, and not between them. One from 20:00 to 20:15 is checked at 20:00, 20:01 and so on through 20:15.
@@ -25,7 +28,18 @@ None.
 - Only the skyline decides approval. Clashes, twilight, lateness and lack of variety are flagged beside it. No warning stops a change or keeps a slot off its card.
 - The sky is too bright for the Moon until the Sun has set, for a planet until it's 3° down, for a star, a double or `other` until it's 6° down, and for the rest until it's 12° down.
 - Variety means that an object isn't of the same kind as the last one in its lane, even across a break.
-- Ordering keeps each slot in its lane, and moves breaks like any other slot. It prefers the fewest hidden objects, then the fewest clashes, then the fewest slots that are too bright or late, then the fewest repeated kinds, and then the fewest moves.
+- Ordering keeps each slot in its lane, and moves breaks like any other slot. It prefers the fewest hidden objects, then the fewest clashes, then the fewest slots that are too bright or late, then the fewest repeated kinds, and then the fewest moves. A move is a change of row. A pinned slot keeps its start, even if it's hidden there, and others may pass from one side of it to the other.
+- Pinning is an edit like any other. A break may be pinned, and a new slot never is. Edits by hand may shift or move a pinned slot, which stays pinned. Cards don't show pins.
+- What a telescope avoids only limits `P`. Such an object may stay where it is, or be put there by hand, with no warning. The form takes kinds in any case, or their first letters as an object's form does. A file has their full names in lower case. An unknown kind is refused in both.
+- `P` has five limits:
+  1. Pins hold.
+  2. A break stays with its own telescope.
+  3. A slot never moves to a telescope that avoids its kind.
+  4. A slot that changes telescope is never the same object as another slot in its new lane, even one that has just moved there too.
+  5. Each lane ends at closing, or at most 15 minutes before. A lane that now ends outside that range may also end where it does now, or anywhere between there and the range. An empty lane ends at the opening.
+- Over the whole night, `P` prefers the fewest hidden slots, then the fewest clashing, then the fewest too bright or late, then the fewest lacking variety, then the fewest on a different telescope, and then the fewest starting at a different time. Its result is never worse than what `O` would give, and the same plan always gives the same one.
+- `P` is one step to undo, or none if it finds nothing better. The selection follows its slot, or stays in its lane if that was empty. Six telescopes with ten slots each take at most 3 seconds.
+- While `o`, `O` or `P` is searching, the screen says so. Keys that are typed meanwhile take effect after it, in order.
 - A slot lasts from a minute to a day, and includes the time to swing the telescope. A new one is as long as the one before it, or 15 minutes in an empty lane.
 - The date is the day when the party opens, from 1900 to 2199. It closes the next day unless its closing time is later than its opening time. A time that the clocks show twice means the first, and one that they skip means the moment when they jump.
 - A time zone is a name in the zone database, or the last part of one, such as `Denver`. An offset such as `GMT-7` is refused. `MST` and `GMT` have no summer time.
