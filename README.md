@@ -34,6 +34,7 @@ While the screen says NOT SAVED, your changes go to a rescue copy in `star-party
 | Shift-arrows, or `H` `J` `K` `L` | Move it within its lane, or to another |
 | `+` `-`, and `.` `,` | Make it 5 minutes, or 1, longer or shorter |
 | `a`, `b`, `x` | Enter objects and add one, add a break, remove the slot |
+| `p` | Pin or unpin the slot. An `@` before its time marks it as pinned |
 | `o`, `O` | Search for a better order for this lane, or for each |
 | `n`, `t`, `X` | Add, change or remove a telescope |
 | `s` | Change the site, the date or the hours |

@@ -130,6 +130,7 @@ pub fn handle_keys(edit planner: Planner) {
   if ui.is_pressed(:char('-')) { planner.lengthen_slot(-5) }
   if ui.is_pressed(:char('.')) { planner.lengthen_slot(1) }
   if ui.is_pressed(:char(',')) { planner.lengthen_slot(-1) }
+  if ui.is_pressed(:char('p')) { planner.toggle_pin() }
   if ui.is_pressed(:char('b')) { planner.add_slot(none) }
   if ui.is_pressed(:char('x')) or ui.is_pressed(:delete) { planner.remove_slot() }
   if ui.is_pressed(:char('u')) { planner.undo() }

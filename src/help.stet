@@ -1,6 +1,7 @@
 // Lists the board's keys, and what its marks mean.
 import extra/term_ui as ui
 import extra/tui
+import ./lanes
 import ./styles
 import ./warnings { Concern }
 
@@ -9,16 +10,15 @@ const keys = [
   ("Shift-arrows, H J K L", "move it within its lane, or to another"),
   ("+ -   . ,", "make it 5 minutes, or 1, longer or shorter"),
   ("a   b   x", "add an object, add a break, remove the slot"),
+  ("p", "pin or unpin the slot"),
   ("o   O", "find the best order for this lane, or for each"),
   ("n   t   X", "add, change or remove a telescope and its skyline"),
-  ("s", "change the site, the date or the hours"),
-  ("c", "see the volunteers' cards"),
-  ("u   r", "undo, redo"),
-  ("q", "quit; changes are saved as you make them"),
+  ("s   c", "change the site, date or hours; see the cards"),
+  ("u   r   q", "undo, redo, quit; changes are saved as you go"),
 ]
 
 table meaning(concern: Concern) -> Str {
-  :hidden   => "not approved: behind the skyline for some of its slot"
+  :hidden   => "not approved: behind the skyline at some minute"
   :clash    => "another telescope shows it at the same time"
   :bright   => "the sky is too bright for it"
   :late     => "it runs past closing time"
@@ -34,6 +34,7 @@ pub fn show() {
       entry(concern.mark, styles.of_concern(concern), meaning(concern))
     }
 
+    entry(lanes.pin_mark, styles.plain, "pinned: no search changes its telescope or start")
     entry("49°", styles.plain, "its height when the slot starts")
     entry("● ·", styles.plain, "its path in this slot, and in the rest of the night")
   }))

@@ -12,6 +12,9 @@ const widest_lane = 44
 // A lane this wide has room for each slot's kind and length.
 const roomy_lane = 38
 
+// It goes before the time, so it never takes the place of a warning's mark.
+pub const pin_mark = "@"
+
 pub fn draw(edit frame: Frame, schedule: Schedule, cursor: Place) {
   count = schedule.bookings.size
   shown = min(count, max((frame.columns + 1) / (narrowest_lane + 1), 1))
@@ -89,7 +92,9 @@ fn draw_slot(edit frame: Frame, at: Int, schedule: Schedule, place: Place, is_se
   approval = if schedule.is_approved(place.lane, place.row) { "✓" } else { "" }
   marks =
     (approval + concerns.map(concern => copy concern.mark).join("")).char_list().first_items(2)
-  left = " {schedule.night.clock(booking.start)} {marks.map(mark => "{mark}").join("").pad_end(2)}"
+  pin = if schedule.plan.telescopes[place.lane].slots[place.row].is_pinned { pin_mark } else { " " }
+  left =
+    "{pin}{schedule.night.clock(booking.start)} {marks.map(mark => "{mark}").join("").pad_end(2)}"
 
   length = "{booking.end - booking.start}m"
   var name = "break", right = length, style = styles.muted

@@ -8,8 +8,13 @@ import ./skyline { Skyline }
 // No slot is longer than a day.
 pub type Minutes = Int where 1 <= it <= 1440
 
-// A slot with no object is a break.
-pub data Slot is Json { object: Name? = none, minutes: Minutes }
+// A slot with no object is a break. No search changes a pinned slot's telescope or start.
+pub data Slot { object: Name? = none, minutes: Minutes, is_pinned: Bool = false }
+
+pub Slot is Json {
+  is_pinned as "pinned"
+  omits_defaults = true
+}
 
 // A slot's lane and its row in that lane.
 pub data Place { lane: Size, row: Size }
@@ -113,6 +118,7 @@ pub fn Plan.set_object(edit self, index: Size, take entered: SkyObject) {
   claim every lane, telescope in old @telescopes {
     @telescopes[lane].slots.size == telescope.slots.size and every row, slot in telescope.slots {
       @telescopes[lane].slots[row].minutes == slot.minutes
+        and @telescopes[lane].slots[row].is_pinned == slot.is_pinned
         and @telescopes[lane].slots[row].object
           == if slot.object == (old @objects)[index].name {
             some((old entered).name)
@@ -189,6 +195,13 @@ pub fn Plan.resize_slot(edit self, place: Place, minutes: Minutes) {
   require place.lane < @telescopes.size, place.row < @telescopes[place.lane].slots.size
 
   @telescopes[place.lane].slots[place.row].minutes = minutes
+}
+
+pub fn Plan.toggle_pin(edit self, place: Place) {
+  require place.lane < @telescopes.size, place.row < @telescopes[place.lane].slots.size
+
+  edit slot = @telescopes[place.lane].slots[place.row]
+  slot.is_pinned = not slot.is_pinned
 }
 
 spec fn slots_but(telescopes: [Telescope], lane: Int, place: Place) -> [Slot] {

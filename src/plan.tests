@@ -86,10 +86,11 @@ test "any names, notes and coordinates read back as they were saved" (
   name: Name,
   volunteer: Text,
   minutes: Minutes,
+  is_pinned: Bool,
 ) {
   var plan = Plan.new(Site { ..hilltop().site, name: volunteer })
   plan.add_object(object)
   plan.add_telescope(Telescope { name, volunteer, skyline: Skyline.parse("all 0") })
-  plan.insert_slot(Place { lane: 0, row: 0 }, Slot { object: object.name, minutes })
+  plan.insert_slot(Place { lane: 0, row: 0 }, Slot { object: object.name, minutes, is_pinned })
   expect Plan.from_json(plan.to_json()) == plan
 }

@@ -145,6 +145,14 @@ pub fn Planner.lengthen_slot(edit self, minutes: Int) {
   @commit(changed, @cursor)
 }
 
+pub fn Planner.toggle_pin(edit self) {
+  if @selected_slot() is none { return }
+
+  var changed = copy @plan()
+  changed.toggle_pin(@cursor)
+  @commit(changed, @cursor)
+}
+
 pub fn Planner.remove_slot(edit self) {
   if @selected_slot() is none { return }
 
@@ -159,10 +167,11 @@ pub fn Planner.add_slot(edit self, take object: Name?) {
 
   selected = @selected_slot()
   place = Place { lane: @cursor.lane, row: if selected is none { 0 } else { @cursor.row + 1 } }
+  slot = Slot { object, minutes: selected?.minutes else usual_minutes, is_pinned: false }
   var changed = copy @plan()
 
   // allow(slow-guard): working out the schedule again costs far more.
-  changed.insert_slot(place, Slot { object, minutes: selected?.minutes else usual_minutes })
+  changed.insert_slot(place, slot)
   @commit(changed, place)
 }
 

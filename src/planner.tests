@@ -68,7 +68,7 @@ test "a new change can't be followed by a redo" {
   expect planner.lane_text(0).starts_with("18:15 Saturn, 18:45 Orion Nebula")
 }
 
-type Step = cursor(Direction) | carry(Direction) | lengthen(i8) | remove | add_break
+type Step = cursor(Direction) | carry(Direction) | lengthen(i8) | remove | add_break | pin
 
 test "any changes can be undone and redone" (steps: List<Step>) {
   var planner = Planner.new(hilltop())
@@ -79,6 +79,7 @@ test "any changes can be undone and redone" (steps: List<Step>) {
       :lengthen(minutes) => planner.lengthen_slot(minutes)
       :remove => planner.remove_slot()
       :add_break => planner.add_slot(none)
+      :pin => planner.toggle_pin()
     }
   }
 
@@ -101,6 +102,7 @@ type Edit =
   | add_break
   | add_object
   | remove_lane
+  | pin
 
 fn Model.apply(edit self, step: Edit) {
   if @lanes.is_empty() { return }
@@ -120,6 +122,9 @@ fn Model.apply(edit self, step: Edit) {
       @lanes[@lane].insert(@row, Slot { object, minutes })
     }
     :remove_lane => _ = @lanes.remove(@lane)
+    :pin => if has_slot {
+      @lanes[@lane][@row].is_pinned = not @lanes[@lane][@row].is_pinned
+    }
   }
 
   @lane = max(min(@lane, @lanes.size - 1), 0)
@@ -153,6 +158,7 @@ fn Planner.apply(edit self, step: Edit) {
     :add_break => @add_slot(none)
     :add_object => @add_slot("M81")
     :remove_lane => @remove_telescope()
+    :pin => @toggle_pin()
   }
 }
 

@@ -233,6 +233,7 @@ test "a card follows the latest change" {
 test "? explains the keys and the marks" {
   screen = screen_after("?")
   expect screen.contains("undo, redo") and screen.contains("its path in this slot")
+  expect screen.contains("pin or unpin") and screen.contains("@                      pinned")
   expect screen_after("?q") == screen_after("")
 }
 
@@ -433,4 +434,31 @@ test "the warning about a zone is whole on a small screen, and stays as a card s
     .list()
     .join(" ")
     .contains("CHECK THE TIME ZONE: Etc/GMT-7")
+}
+
+test "p pins a slot or a break, and is undone and redone like any edit" {
+  expect screen_after("jp").contains("@18:40 ✗ Orion Nebula  22°")
+  expect screen_after("ljjjp").contains("@19:30   break")
+  expect screen_after(each("pp", "pu")) == screen_after("")
+  expect screen_after("pur") == screen_after("p")
+}
+
+test "a pin hides none of a slot's other marks, and isn't on the cards" {
+  var desk = Desk.with_all_wrong((80, 24))
+  unpinned = desk.press("j")
+  expect desk.press("p") == unpinned.replace("\n 16:10 ✗!M81", "\n@16:10 ✗!M81")
+  expect desk.press("").contains("@16:10 ✗!M81")
+  expect cards.printout(Schedule.of(plan_after("jp"))) == cards.printout(Schedule.of(hilltop()))
+}
+
+test "edits by hand shift or move a pinned slot, and a slot that's added after it isn't pinned" {
+  (keys, wanted) = each(
+    ("jpk+", "@18:45 ✗ Orion Nebula"),
+    ("jpL", "@18:30 ✓ Orion Nebula"),
+    ("pb", "@18:15 ✓ Saturn"),
+    ("pae Two\x13\x1b", "@18:15 ✓ Saturn Two"),
+  )
+
+  screen = screen_after(keys)
+  expect screen.contains(wanted) and screen.count("@") == 1
 }
