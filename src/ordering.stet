@@ -3,7 +3,9 @@
 import random
 import ./bookings { Booking }
 import ./objects { Kind }
+import ./plan { Slot }
 import ./schedule { Schedule, judge, repeats }
+import ./stretches { Spot, Trader }
 
 // Each field counts slots. One order is better than another by the first field in which they
 // differ.
@@ -54,8 +56,15 @@ pub fn best_order(schedule: Schedule, lane: Size) -> List<Size> {
   var rng = random.new(seed), faults = search.faults_of(order)
   var best = copy order, fewest = faults
   tries = min(400 * count * count, most_slots_judged / count)
+  slots = schedule.plan.telescopes[lane].slots
+  has_pins = slots.any(slot => slot.is_pinned)
   for tried in 0..tries {
-    candidate = neighbor(order, edit rng)
+    candidate = if has_pins {
+      neighbor_around_pins(order, slots, edit rng) else continue
+    } else {
+      neighbor(order, edit rng)
+    }
+
     found = search.faults_of(candidate)
     if found < fewest { (best, fewest) = (candidate, found) }
 
@@ -79,6 +88,17 @@ fn neighbor(order: [Size], edit rng: random.Rng) -> List<Size> {
   }
 
   changed
+}
+
+// Moves slots so that each pin keeps its start. Returns none if the move that it tried can't.
+fn neighbor_around_pins(order: [Size], slots: [Slot], edit rng: random.Rng) -> List<Size>? {
+  var parts = stretches.cut(0, order, slots, 0, 0), trader = Trader()
+  row = rng.below(order.size)
+  stretch = try parts.find_where(part => part.numbers.has(row))
+  from = Spot { stretch, at: try parts[stretch].numbers.find(row) }
+  target = if rng.below(2) == 0 { stretch } else { rng.below(parts.size) }
+  to = stretches.any_spot(parts, target, edit rng)
+  if trader.trade(edit parts, slots, from, to, edit rng) { stretches.join(parts, 0) } else { none }
 }
 
 fn Search.faults_of(edit self, order: [Size]) -> Faults {

@@ -117,3 +117,45 @@ test "a long lane that's the wrong way round is put right" {
   expect faults_in(sample, 3)[0] >= 6
   expect faults_in(ordered(sample, 3), 3) == [0, 0, 0, 0]
 }
+
+fn pinned_starts(sample: Plan, lane: Size) -> List<(Int, Slot)> {
+  var found = List<(Int, Slot)>(), start = 0
+  for slot in sample.telescopes[lane].slots {
+    if slot.is_pinned { found.push((start, slot)) }
+    start += slot.minutes
+  }
+
+  found
+}
+
+test "a short lane gets the best of the orders that keep its pins' starts" (seed: u32) {
+  var rng = random.new(seed)
+  var sample = with_lane(
+    "all 10, oaks 60-130 35",
+    List.filled_by(5, _ => (rng.below(13), 10 + 10 * rng.below(4))),
+  )
+  for _ in 0..1 + rng.below(2) { sample.toggle_pin(Place { lane: 3, row: rng.below(5) }) }
+
+  allowed = orders(5).filter(order => {
+    var changed = copy sample
+    changed.reorder(3, order)
+    pinned_starts(changed, 3) == pinned_starts(sample, 3)
+  })
+
+  found = best_order(Schedule.of(sample), 3)
+  expect allowed.has(found)
+  expect cost_of(found, sample, 3) == allowed.map(order => cost_of(order, sample, 3)).sorted()[0]
+}
+
+test "one long slot and many short ones trade sides of a pin" {
+  // The Orion Nebula clears the oaks at 19:35, when the pinned break ends.
+  var sample = with_lane("oaks 60-130 35", [(8, 60), (12, 20)] + List.filled(12, (12, 5)))
+  sample.toggle_pin(Place { lane: 3, row: 1 })
+  expect best_order(Schedule.of(sample), 3).last_items(2) == [1, 0]
+}
+
+test "a lane that's all pinned is left alone" {
+  var sample = hilltop()
+  for row in 0..6 { sample.toggle_pin(Place { lane: 0, row }) }
+  expect ordered(sample, 0) == sample
+}

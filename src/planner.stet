@@ -2,6 +2,7 @@
 // which works out the whole schedule again.
 import ./ordering
 import ./objects { Name }
+import ./pins { pins_hold }
 import ./plan {
   Minutes, Place, Plan, Slot, Telescope, copies, differ_only_in_slots, have_same_slots,
 }
@@ -187,11 +188,13 @@ pub fn Planner.remove_telescope(edit self) {
 pub fn Planner.order_lanes(edit self, lanes: [Size]) {
   claim have_same_slots(@schedule.plan.telescopes, old @schedule.plan.telescopes)
   claim differ_only_in_slots(@schedule.plan, old @schedule.plan)
+  claim pins_hold(@schedule.plan.telescopes, old @schedule.plan.telescopes)
 
   var changed = copy @plan()
   for lane in lanes {
     changed.reorder(lane, ordering.best_order(Schedule.of(copy changed), lane))
   }
 
+  if not pins.are_held(changed.telescopes, @plan().telescopes) { panic("an order moved a pin") }
   @commit(changed, @cursor)
 }

@@ -462,3 +462,9 @@ test "edits by hand shift or move a pinned slot, and a slot that's added after i
   screen = screen_after(keys)
   expect screen.contains(wanted) and screen.count("@") == 1
 }
+
+test "a search leaves a pinned slot where it's hidden, and mends what it can around it" {
+  screen = screen_after("jp{each("o", "O")}")
+  expect screen.contains("\n@18:40 ✗ Orion Nebula") and screen.contains("\n 18:15 ✓ M15")
+  expect screen.contains("15/16 approved") and not screen.contains("clashing")
+}
