@@ -43,6 +43,8 @@ While the screen says NOT SAVED, your changes go to a rescue copy in `star-party
 
 A skyline is a list of obstacles, as in `all 10, oaks 60-120 35, gym roof NW-NE 25`. Each has an optional name, the bearings that it covers going clockwise from true north, and its height in whole degrees. An object's coordinates are for J2000, as in `5 35 17` and `-5 23 28`.
 
+A telescope's optional **Avoids** field lists kinds of object, as in `galaxy, comet`. It only stops `P` from moving those to it.
+
 A slot is checked at each whole minute, including its last, and not between them. So an object that's nearly overhead can pass behind a thin mast unnoticed.
 
 The Moon and the planets stay at the coordinates entered, so enter the ones for the site and the middle of that night. The Moon moves about half a degree an hour. Two hours from then it's a degree off, and may go behind the trees four minutes before its approval says.

@@ -17,6 +17,7 @@ pub table Field   | label: Str        | hint: Str {
   closes          | "Closes"          | "On the 24-hour clock. It may be after midnight."
   volunteer       | "Volunteer"       | "Who runs it, for their card. It may be blank."
   skyline         | "Skyline"         | skyline_hint
+  avoids          | "Avoids"          | avoids_hint
   kind            | "Kind"            | kind_hint
   right_ascension | "Right ascension" | "For J2000, such as 5 35 17, 5h35.3m or 83.82d."
   declination     | "Declination"     | "For J2000, such as -5 23 28 or +41.27."
@@ -26,6 +27,11 @@ pub table Field   | label: Str        | hint: Str {
 const kind_hint = """
   moon, planet, star, double, cluster, globular, nebula, galaxy, comet or
   other. The first few letters will do.
+  """
+
+const avoids_hint = """
+  Kinds of object that P won't move here, with commas between, or blank:
+  moon, planet, star, double, cluster, globular, nebula, galaxy, comet, other.
   """
 
 const skyline_hint = """
@@ -107,7 +113,7 @@ pub fn Form.for_new_telescope() -> Form {
   Form {
     subject: :telescope(none),
     title: "New telescope",
-    values: blanks([:name, :volunteer, :skyline]),
+    values: blanks([:name, :volunteer, :skyline, :avoids]),
   }
 }
 
@@ -116,6 +122,10 @@ pub fn Form.for_telescope(lane: Size, current: Telescope) -> Form {
   form.values[:name] = current.name
   form.values[:volunteer] = current.volunteer
   form.values[:skyline] = "{current.skyline}"
+  if current.avoids is some(kinds) {
+    form.values[:avoids] = kinds.map(kind => kind.name).join(", ")
+  }
+
   form
 }
 
@@ -131,7 +141,20 @@ pub fn Form.read_telescope(self, other_names: [Name]) -> Telescope {
 
   // A skyline that was skipped by accident would approve everything above the horizon.
   if trees.obstacles.is_empty() { fail @misread(:skyline) }
-  Telescope { name, volunteer: @text(:volunteer), skyline: trees }
+  Telescope { name, volunteer: @text(:volunteer), skyline: trees, avoids: @read_avoids() }
+}
+
+fn Form.read_avoids(self) -> List<Kind>? {
+  var kinds = List<Kind>()
+  for part in @text(:avoids).split(',') {
+    word = unicode.trim(part)
+    if word.is_empty() { continue }
+
+    kinds.push(read_kind(word)
+      else fail Mistake { field: :avoids, message: "\"{word}\" isn't a kind of object." })
+  }
+
+  if kinds.is_empty() { none } else { kinds }
 }
 
 pub fn Form.for_new_object() -> Form {

@@ -13,6 +13,7 @@ const keys = [
   ("p", "pin or unpin the slot"),
   ("o   O", "find the best order for this lane, or for each"),
   ("n   t   X", "add, change or remove a telescope and its skyline"),
+  ("Avoids, under n or t", "kinds of object that P won't move to that telescope"),
   ("s   c", "change the site, date or hours; see the cards"),
   ("u   r   q", "undo, redo, quit; changes are saved as you go"),
 ]

@@ -134,7 +134,7 @@ test "a new plan's file is made once its site is entered" {
 test "Alt-B in a form goes back a word" {
   run_as_written()
   Stdin.after(1s, "nBig Dob\x1bb")
-  Stdin.after(2s, "new \r\rall 0\r\x03")
+  Stdin.after(2s, "new \r\rall 0\r\r\x03")
   _ = main()
   telescopes = Plan.from_json(Fs.files["plan.json"]).telescopes
   expect telescopes.get(3)?.name == "Big new Dob" and telescopes[0].slots.size == 6
@@ -144,7 +144,7 @@ test "no key that's pressed with Alt closes a form or changes the lanes behind i
   run_as_written()
   Stdin.after(1s, "nDob\rAnn")
   Stdin.after(2s, "\x1b{Char(u8(each(32..=127)))}")
-  Stdin.after(3s, "\rall 0\r\x03")
+  Stdin.after(3s, "\rall 0\r\r\x03")
   _ = main()
   telescopes = Plan.from_json(Fs.files["plan.json"]).telescopes
   expect telescopes.get(3)?.name == "Dob" and telescopes[..3] == hilltop().telescopes

@@ -1,7 +1,7 @@
 // All that the organizer has entered. A slot has a length and no time of its own, since its time
 // follows from its place in the lane.
 import json { Json }
-import ./objects { Name, SkyObject }
+import ./objects { Kind, Name, SkyObject }
 import ./site { Site }
 import ./skyline { Skyline }
 
@@ -23,8 +23,13 @@ pub data Telescope is Json {
   name: Name,
   volunteer: Text = "",
   skyline: Skyline,
+  // The kinds that planning the night won't move here. It's optional so that a file only has the
+  // field where it's used.
+  avoids: List<Kind>? = none,
   slots: List<Slot> = [],
 }
+
+pub fn Telescope.does_avoid(self, kind: Kind) -> Bool { @avoids is some(kinds) and kinds.has(kind) }
 
 // Give these claims no message. With one, stet can't compare a changed Plan with the layout in
 // saved/, so `from_json` puts them into words instead.
@@ -221,6 +226,7 @@ spec fn have_same_setup(after: [Telescope], before: [Telescope]) -> Bool {
     after[lane].name == before[lane].name
       and after[lane].volunteer == before[lane].volunteer
       and after[lane].skyline == before[lane].skyline
+      and after[lane].avoids == before[lane].avoids
   }
 }
 

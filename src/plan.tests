@@ -94,3 +94,10 @@ test "any names, notes and coordinates read back as they were saved" (
   plan.insert_slot(Place { lane: 0, row: 0 }, Slot { object: object.name, minutes, is_pinned })
   expect Plan.from_json(plan.to_json()) == plan
 }
+
+test "a file's avoided kinds are read back, and an unknown one is refused" {
+  plan = Plan.from_json(hilltop_json_with(`"Maya",`, `"Maya", "avoids": ["nebula", "comet"],`))
+  expect Kind.all.filter(kind => plan.telescopes[0].does_avoid(kind)) == [:nebula, :comet]
+  expect Plan.from_json(plan.to_json()) == plan
+  expect refusal(`"Maya",`, `"Maya", "avoids": ["nebulas"],`).contains("avoids")
+}

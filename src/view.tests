@@ -120,23 +120,23 @@ test "a new date recalculates the lanes, and warns about what moves" {
 test "a new telescope gets an empty lane" {
   var desk = Desk.empty()
   expect desk.press(site_keys).contains("Press n to add a telescope.")
-  screen = desk.press("nDob\rAnn\rall 10\r")
+  screen = desk.press("nDob\rAnn\rall 10\r\r")
   expect screen.contains("Dob · Ann") and screen.contains("a adds an object")
 }
 
 test "a telescope needs a name of its own and a skyline" {
-  expect screen_after("nREFRACTOR\r\rall 0\r").contains("There's already one named REFRACTOR.")
-  expect screen_after("nBinoculars\r\r\r").contains("Skyline is needed.")
-  expect screen_after("nBinoculars\r\rall 5, oaks 35\r").contains(`"oaks 35" isn't NAME FROM-TO`)
+  expect screen_after("nREFRACTOR\r\rall 0\r\r").contains("There's already one named REFRACTOR.")
+  expect screen_after("nBinoculars\r\r\r\r").contains("Skyline is needed.")
+  expect screen_after("nBinoculars\r\rall 5, oaks 35\r\r").contains(`"oaks 35" isn't NAME FROM-TO`)
 }
 
 test "an obstacle's bearings aren't taken as part of the next one's name" {
-  expect screen_after("nBinoculars\r\roaks 60-120; 200-220 35\r")
+  expect screen_after("nBinoculars\r\roaks 60-120; 200-220 35\r\r")
     .contains(`"oaks 60-120;" has bearings in its name.`)
 }
 
 test "changing a skyline keeps the lane, and judges it again" {
-  screen = screen_after("t\r\r, tower S-SW 60\r")
+  screen = screen_after("t\r\r, tower S-SW 60\r\r")
   expect screen.contains("18:15 ✗ Saturn") and screen.contains("behind the tower at 18:15")
 }
 
@@ -327,7 +327,7 @@ test "Australia's Victoria is refused for Canada's, where the Orion Nebula is be
   expect screen.contains("Australia/Victoria") and screen.contains("check the longitude too")
   expect screen.contains("Time zone       Victoria") and screen.contains("123.29 W")
 
-  _ = desk.press("\x15America/Vancouver\x13nDob\r\rall 10, firs 60-150 35\r")
+  _ = desk.press("\x15America/Vancouver\x13nDob\r\rall 10, firs 60-150 35\r\r")
   expect desk.press("anOrion Nebula\rneb\r5 35 17\r-5 23 28\r\r\r")
     .contains("NOT APPROVED: it's behind the firs at 19:00")
 }
@@ -467,4 +467,18 @@ test "a search leaves a pinned slot where it's hidden, and mends what it can aro
   screen = screen_after("jp{each("o", "O")}")
   expect screen.contains("\n@18:40 ✗ Orion Nebula") and screen.contains("\n 18:15 ✓ M15")
   expect screen.contains("15/16 approved") and not screen.contains("clashing")
+}
+
+test "a telescope avoids the kinds that are typed, in any case, and an unknown one is refused" {
+  expect screen_after("lt\r\r\rcomet, nebulas\r").contains(`"nebulas" isn't a kind of object.`)
+
+  typed = "lt\r\r\r{each("Nebula, comet", " NEBULA ,com,")}\r"
+  expect plan_after(typed).telescopes.map(each => each.avoids) == [none, [:nebula, :comet], none]
+  expect screen_after("{typed}t").contains("Avoids          nebula, comet")
+  expect plan_after("{typed}t\x13") == plan_after(typed)
+  expect plan_after("{typed}t\r\r\r\x15\r") == hilltop()
+}
+
+test "what a telescope avoids brings no warning, and can still be put there by hand" {
+  expect screen_after("lt\r\r\rnebula, galaxy\rhjL") == screen_after("jL")
 }
