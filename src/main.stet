@@ -87,6 +87,14 @@ fn autosave(edit state: State) {
   if is_due { state.save() }
 }
 
+// No frame is drawn until a key has been dealt with, so this writes over the last row itself.
+// Putting the search off until after a frame would let keys that were typed ahead overtake it.
+fn say_searching() {
+  (_, rows) = ScreenIo.size()
+  _ = ScreenIo.draw("\x1b[{rows};1H\x1b[0m\x1b[2K Searching…")
+  ui.repaint()
+}
+
 // Takes over the terminal, runs the view until it ends, and then puts the terminal back.
 fn run_on_screen(edit state: State) -> ui.Ending {
   // With the mouse off, coordinates and cards can be selected and copied as usual.
@@ -94,7 +102,7 @@ fn run_on_screen(edit state: State) -> ui.Ending {
   (ending, received) = terminal.full_screen(time_to_stop, screen => with ScreenIo = screen.io() {
     ui.run(edit state, options, (edit draft, edit provider) => with ui.View = edit provider {
       autosave(edit draft)  // This comes first, to save before a slow key is acted on.
-      view.show(edit draft.app)
+      view.show(edit draft.app, () => say_searching())
     })
   })
 

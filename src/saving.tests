@@ -488,3 +488,27 @@ test "whatever fails, the copy has the old plan or the new one, and only the new
     expect minutes == 35 or (minutes == 30 and not is_promised)
   })
 }
+
+test "the screen says that it's searching until the result is there" with scenarios {
+  on_a_machine(() => {
+    app = open_plan()
+    app.type_text(each("o", "O", "Oj", "jO"))
+    wait(1s)
+    expect screen(app).contains("16/16 approved") and not screen(app).contains("Searching")
+
+    (before, some(_)) = app.terminal_output().cut_text("Searching…") else panic("it didn't say so")
+    var pane = tui.Pane.new(80, 24, 0)
+    _ = pane.push("{before}Searching…")
+    during = pane.frame(0).text()
+    expect during.contains("14/16 approved") and during.lines()[23].trim() == "Searching…"
+  })
+}
+
+test "a search's key means nothing in a form" with scenarios {
+  on_a_machine(() => {
+    app = open_plan()
+    app.type_text("toO")
+    wait(1s)
+    expect screen(app).contains("DoboO") and not app.terminal_output().contains("Searching")
+  })
+}

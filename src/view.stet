@@ -10,8 +10,9 @@ import ./help
 import ./object_list
 import ./styles
 
-// This runs again after every key, so the state changes only inside a handler.
-pub fn show(edit state: App) {
+// This runs again after every key, so the state changes only inside a handler. A search is
+// done inside one too, and `on_search` is called as it begins.
+pub fn show(edit state: App, on_search: fn()) {
   ui.intercept_keys(_ => {
     state.notice.clear()
     false
@@ -19,7 +20,7 @@ pub fn show(edit state: App) {
 
   if state.save_problem is some(problem) { show_save_problem(problem) }
   match state.screen {
-    :board => show_board(edit state)
+    :board => show_board(edit state, on_search)
     :objects => show_objects(edit state)
     :cards => show_cards(edit state)
     :help => show_help(edit state)
@@ -41,7 +42,7 @@ fn show_save_problem(problem: SaveProblem) {
   })
 }
 
-fn show_board(edit state: App) {
+fn show_board(edit state: App, on_search: fn()) {
   edit planner = state.planner else return
   board.show(planner)
   footer(
@@ -68,8 +69,13 @@ fn show_board(edit state: App) {
   if ui.is_pressed(:char('q')) { ui.quit() }
 
   (lane, count) = (planner.cursor.lane, planner.plan().telescopes.size)
-  if count > 0 and ui.is_pressed(:char('o')) { state.order_lanes([lane]) }
+  if count > 0 and ui.is_pressed(:char('o')) {
+    on_search()
+    state.order_lanes([lane])
+  }
+
   if count > 0 and ui.is_pressed(:char('O')) {
+    on_search()
     state.order_lanes(List.filled_by(count, each => each))
   }
 }
