@@ -4,7 +4,8 @@ import random
 import ./bookings { Booking }
 import ./objects { Kind }
 import ./plan { Slot }
-import ./schedule { Schedule, judge, repeats }
+import ./prospects { Prospect }
+import ./schedule { Schedule, clashing_lanes, repeats }
 import ./stretches { Spot, Trader }
 
 // Each field counts slots. One order is better than another by the first field in which they
@@ -37,6 +38,7 @@ type Search {
   schedule: read Schedule,
   lane: Size,
   kinds: List<Kind?>,
+  prospects: List<Prospect>,
   // A slot's own faults depend only on its row and when it starts, so each is worked out once.
   known: Map<(Size, Int), Faults> = Map(),
 }
@@ -47,10 +49,17 @@ pub fn best_order(schedule: Schedule, lane: Size) -> List<Size> {
   var order: List<Size> = List.filled_by(count, row => row)
   if count < 2 { return order }
 
+  booked = schedule.bookings[lane]
   var search = Search {
     schedule,
     lane,
-    kinds: schedule.bookings[lane].map(each => each.object?.kind),
+    kinds: booked.map(each => each.object?.kind),
+    prospects: prospects.of(
+      booked.map(each => each.object),
+      [schedule.plan.telescopes[lane].skyline],
+      schedule.night,
+      booked[count - 1].end,
+    ),
   }
 
   var rng = random.new(seed), faults = search.faults_of(order)
@@ -121,18 +130,14 @@ fn Search.faults_of(edit self, order: [Size]) -> Faults {
 fn Search.own_faults(edit self, row: Size, start: Int) -> Faults {
   if @known.get((row, start)) is some(faults) { return faults }
 
-  telescope = @schedule.plan.telescopes[@lane]
-  booking = Booking {
-    ..@schedule.bookings[@lane][row],
-    start,
-    end: start + telescope.slots[row].minutes,
-  }
-
-  verdict = judge(booking, none, @schedule.bookings, @lane, telescope.skyline, @schedule.night)
+  end = start + @schedule.plan.telescopes[@lane].slots[row].minutes
+  booking = Booking { ..@schedule.bookings[@lane][row], start, end }
   faults = Faults {
-    hidden: if verdict.hidden_at is none { 0 } else { 1 },
-    clashing: if verdict.clashing_lanes.is_empty() { 0 } else { 1 },
-    bright_or_late: if verdict.is_too_bright or verdict.runs_late { 1 } else { 0 },
+    hidden: Int(@prospects[row].hidden[0].meets(start, end)),
+    clashing: Int(not clashing_lanes(booking, @schedule.bookings, @lane).is_empty()),
+    bright_or_late: Int(
+      @prospects[row].too_bright.meets(start, end) or end > @schedule.night.length
+    ),
   }
 
   @known[(row, start)] = faults

@@ -183,7 +183,7 @@ pub fn judge(
   }
 }
 
-fn clashing_lanes(booking: Booking, lanes: [List<Booking>], lane: Size) -> List<Size> {
+pub fn clashing_lanes(booking: Booking, lanes: [List<Booking>], lane: Size) -> List<Size> {
   claim are_clashing_lanes(result, booking, lanes, lane)
 
   var found = List<Size>()
@@ -201,11 +201,14 @@ fn is_too_bright(booking: Booking, night: Night) -> Bool {
 
   object = booking.object else return false
   for minute in booking.start..=booking.end {
-    sun = night.observer.locate_sun(night.moment(minute))
-    if sun.height >= object.kind.highest_sun * sky.hundredths_per_degree { return true }
+    if outshines(night.observer.locate_sun(night.moment(minute)), object.kind) { return true }
   }
 
   false
+}
+
+pub fn outshines(sun: sky.Position, kind: Kind) -> Bool {
+  sun.height >= kind.highest_sun * sky.hundredths_per_degree
 }
 
 // **Approval.** An object is approved exactly when it clears this telescope's skyline at every
