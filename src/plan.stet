@@ -278,3 +278,43 @@ fn reordered(slots: [Slot], order: [Size]) -> List<Slot> {
 
   placed
 }
+
+// The place of each slot, lane by lane.
+pub fn Plan.places(self) -> List<List<Place>> {
+  claim result.size == @telescopes.size
+  claim every lane, telescope in @telescopes {
+    result[lane].size == telescope.slots.size
+      and every row in 0..telescope.slots.size { result[lane][row] == Place { lane, row } }
+  }
+
+  List.filled_by(@telescopes.size, lane => {
+    List.filled_by(@telescopes[lane].slots.size, row => Place { lane, row })
+  })
+}
+
+// **Nothing lost.** `origins` names each of the old places once, each slot is the one that was at
+// its origin, and nothing else has changed.
+pub spec fn is_rearranged(after: Plan, before: Plan, origins: [List<Place>]) -> Bool {
+  differ_only_in_slots(after, before)
+    and is_permutation(origins.flat_map(lane => lane), before.places().flat_map(lane => lane))
+    and origins.size == after.telescopes.size
+    and every lane, telescope in after.telescopes {
+      origins[lane].size == telescope.slots.size
+        and every row, slot in telescope.slots { before.slot_at(origins[lane][row]) == slot }
+    }
+}
+
+// Fills each lane with the slots from these places. Returns none unless each is named once.
+pub fn Plan.rearranged(self, origins: [List<Place>]) -> Plan? {
+  claim if result is some(after) { is_rearranged(after, self, origins) }
+
+  named = origins.flat_map(lane => lane).sorted_by(place => (place.lane, place.row))
+  if origins.size != @telescopes.size or named != @places().flat_map(lane => lane) { return none }
+
+  telescopes = List.filled_by(origins.size, lane => Telescope {
+    ..@telescopes[lane],
+    slots: origins[lane].map(place => @telescopes[place.lane].slots[place.row]),
+  })
+
+  Plan { ..self, telescopes }
+}

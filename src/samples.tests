@@ -1,6 +1,8 @@
 // Plans for tests to start from.
+import ./objects { Kind }
 import ./plan { Place, Plan, Slot, Telescope }
 import ./schedule { Schedule }
+import ./site { ClockTime, Site }
 import ./skyline { Skyline }
 
 pub const hilltop_json: [u8] = embed "../examples/hilltop.json"
@@ -36,5 +38,36 @@ pub fn all_wrong() -> Plan {
     plan.insert_slot(Place { lane, row: 1 }, Slot { object: "M81", minutes: 10 })
   }
 
+  plan
+}
+
+// The sample from 19:00 to 19:30, with a telescope for each of these lanes. A lane is written as in
+// "Saturn, @M15:20, -", where the second is pinned and lasts 20 minutes, and the third is a break.
+// A slot lasts 15 minutes unless it says otherwise.
+pub fn short_night(lanes: [Str] = ["Orion Nebula, Andromeda", "Saturn, Pleiades"]) -> Plan {
+  var plan = hilltop()
+  (opens, closes) = (ClockTime { hour: 19, minute: 0 }, ClockTime { hour: 19, minute: 30 })
+  plan.set_site(Site { ..plan.site, opens, closes })
+  for _ in 0..3 { plan.remove_telescope(0) }
+  for lane, written in lanes {
+    plan.add_telescope(hilltop().telescopes[lane])
+    for row, part in written.split(',').filter(part => not part.is_blank()) {
+      (name, minutes) = part.trim().trim_prefix("@").cut(':')
+      plan.insert_slot(
+        Place { lane, row },
+        Slot {
+          object: plan.objects.first_where(object => object.name == name)?.name,
+          minutes: (minutes else "15").to_int() else panic("not a length"),
+          is_pinned: part.contains("@"),
+        },
+      )
+    }
+  }
+
+  plan
+}
+
+pub fn avoiding(take plan: Plan, lane: Size, take kinds: List<Kind>) -> Plan {
+  plan.set_telescope(lane, Telescope { ..plan.telescopes[lane], avoids: kinds })
   plan
 }

@@ -1,0 +1,142 @@
+// Judges a proposal for the whole night: whether it keeps the five limits, and how good it is. The
+// search is trusted with neither.
+import ./objects { are_one_object }
+import ./pins { pins_hold, start_of }
+import ./plan { Place, Plan, Slot, Telescope, is_rearranged }
+import ./schedule { Schedule, Verdict }
+
+// Each field counts slots over the whole night. One arrangement is better than another by the first
+// field in which they differ.
+pub data Score {
+  hidden: Int = 0,
+  clashing: Int = 0,
+  bright_or_late: Int = 0,
+  repeating: Int = 0,
+  transferred: Int = 0,
+  retimed: Int = 0,
+}
+
+pub Score is Ordered
+
+// `origins` has a list for each lane, which says where each of its slots was before.
+pub data Arrangement { schedule: Schedule, origins: List<List<Place>>, score: Score }
+
+// Returns none unless the proposal has every slot once, and keeps the limits.
+pub fn Arrangement.of(before: Schedule, origins: [List<Place>]) -> Arrangement? {
+  claim if result is some(made) { is_sound(made, before) }
+
+  after = try before.plan.rearranged(origins)
+  if not pins.are_held(after.telescopes, before.plan.telescopes) { return none }
+
+  for lane, telescope in after.telescopes {
+    for row, origin in origins[lane] {
+      if origin.lane != lane and not may_arrive(after, telescope, row) { return none }
+    }
+
+    (earliest, latest) = allowed_ends(before, lane)
+    if not (earliest <= end_of(telescope.slots) <= latest) { return none }
+  }
+
+  schedule = Schedule.of(after)
+  Arrangement { score: score(schedule, before, origins), schedule, origins: copy origins }
+}
+
+pub spec fn is_sound(made: Arrangement, before: Schedule) -> Bool {
+  is_rearranged(made.schedule.plan, before.plan, made.origins)
+    and keeps_limits(made.schedule.plan, before, made.origins)
+    and made.score.hidden == faults(made.schedule).0
+    and made.score.clashing == faults(made.schedule).1
+    and made.score.bright_or_late == faults(made.schedule).2
+    and made.score.repeating == faults(made.schedule).3
+}
+
+// **The five limits,** numbered as in NOTES.md.
+pub spec fn keeps_limits(after: Plan, before: Schedule, origins: [List<Place>]) -> Bool {
+  pins_hold(after.telescopes, before.plan.telescopes)  // 1
+    and every lane, telescope in after.telescopes {
+      (every row in 0..telescope.slots.size {
+        origins[lane][row].lane == lane or is_welcome(after, telescope, row)
+      }) and ends_in_time(telescope.slots, before.plan.telescopes[lane].slots, before.night.length)
+    }
+}
+
+// Limits 2, 3 and 4, for a slot that has come from another telescope.
+spec fn is_welcome(plan: Plan, telescope: Telescope, row: Int) -> Bool {
+  plan.object_in(telescope.slots[row]) is some(object)
+    and not (telescope.avoids is some(kinds) and kinds.has(object.kind))
+    and every other_row, slot in telescope.slots {
+      other_row == row
+        or not (plan.object_in(slot) is some(other) and are_one_object(object, other))
+    }
+}
+
+// Limit 5.
+spec fn ends_in_time(after: [Slot], before: [Slot], closing: Int) -> Bool {
+  (end, old_end) = (start_of(after, after.size), start_of(before, before.size))
+  closing - 15 <= end <= closing or old_end <= end <= closing - 15 or closing <= end <= old_end
+}
+
+fn may_arrive(plan: Plan, telescope: Telescope, row: Size) -> Bool {
+  require row < telescope.slots.size
+
+  claim result == is_welcome(plan, telescope, row)
+
+  object = plan.object_in(telescope.slots[row]) else return false
+  if telescope.does_avoid(object.kind) { return false }
+
+  for other_row, slot in telescope.slots {
+    if other_row != row and plan.object_in(slot) is some(other) and object.is_same_as(other) {
+      return false
+    }
+  }
+
+  true
+}
+
+const most_minutes_early = 15
+
+// The first and the last minute when this lane may end.
+pub fn allowed_ends(before: Schedule, lane: Size) -> (Int, Int) {
+  (end, closing) = (end_of(before.plan.telescopes[lane].slots), before.night.length)
+  (min(end, closing - most_minutes_early), max(end, closing))
+}
+
+pub fn end_of(slots: [Slot]) -> Int {
+  claim result == start_of(slots, slots.size)
+
+  pins.starts(slots)[slots.size]
+}
+
+// How many slots have each kind of fault, the most serious first.
+pub spec fn faults(schedule: Schedule) -> (Int, Int, Int, Int) {
+  (
+    schedule.verdicts.sum(lane => lane.count(each => each.hidden_at is not none)),
+    schedule.verdicts.sum(lane => lane.count(each => each.clashing_lanes.size > 0)),
+    schedule.verdicts.sum(lane => lane.count(each => each.is_too_bright or each.runs_late)),
+    schedule.verdicts.sum(lane => lane.count(each => each.repeats_kind)),
+  )
+}
+
+fn score(after: Schedule, before: Schedule, origins: [List<Place>]) -> Score {
+  var transferred = 0, retimed = 0
+  for lane, bookings in after.bookings {
+    for row, booking in bookings {
+      origin = origins[lane][row]
+      if origin.lane != lane { transferred += 1 }
+      if before.bookings[origin.lane][origin.row].start != booking.start { retimed += 1 }
+    }
+  }
+
+  Score {
+    hidden: count(after, each => each.hidden_at is not none),
+    clashing: count(after, each => not each.clashing_lanes.is_empty()),
+    bright_or_late: count(after, each => each.is_too_bright or each.runs_late),
+    repeating: count(after, each => each.repeats_kind),
+    transferred,
+    retimed,
+  }
+}
+
+fn count(schedule: Schedule, is_counted: fn(Verdict) -> Bool) -> Int {
+  schedule.verdicts.sum(lane => lane.count(is_counted))
+}
