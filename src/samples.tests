@@ -1,5 +1,6 @@
 // Plans for tests to start from.
-import ./objects { Kind }
+import random
+import ./objects { Kind, SkyObject }
 import ./plan { Place, Plan, Slot, Telescope }
 import ./schedule { Schedule }
 import ./site { ClockTime, Site }
@@ -69,5 +70,41 @@ pub fn short_night(lanes: [Str] = ["Orion Nebula, Andromeda", "Saturn, Pleiades"
 
 pub fn avoiding(take plan: Plan, lane: Size, take kinds: List<Kind>) -> Plan {
   plan.set_telescope(lane, Telescope { ..plan.telescopes[lane], avoids: kinds })
+  plan
+}
+
+// A night of these many telescopes and slots, in which every limit and every fault is common. It
+// may open in twilight, and its lanes end both before closing and after.
+pub fn random_night(lanes: Size, slots: Size, edit rng: random.Rng) -> Plan {
+  var plan = short_night([])
+  plan.add_object(SkyObject { ..plan.objects[8], name: "M42", kind: :other })
+  (hour, length) = (17 + rng.below(3), 12 * slots / lanes + rng.below(15))
+  plan.set_site(Site {
+    ..plan.site,
+    opens: ClockTime { hour, minute: 30 },
+    closes: ClockTime { hour: hour + (30 + length) / 60, minute: (30 + length) % 60 },
+  })
+
+  for lane in 0..lanes {
+    from = rng.below(360)
+    plan.add_telescope(Telescope {
+      name: "T{lane}",
+      skyline: Skyline.parse("all 10, {from}-{(from + 150) % 360} {30 + rng.below(50)}"),
+      avoids: rng.sample(Kind.all, rng.below(3)),
+    })
+  }
+
+  for number in 0..slots {
+    lane = if rng.below(4) == 0 { rng.below(lanes) } else { number % lanes }
+    plan.insert_slot(
+      Place { lane, row: 0 },
+      Slot {
+        object: plan.objects.get(rng.below(14))?.name,
+        minutes: [5, 10, 10, 15, 15, 16, 20][rng.below(7)],
+        is_pinned: rng.below(7) == 0,
+      },
+    )
+  }
+
   plan
 }
