@@ -36,6 +36,7 @@ While the screen says NOT SAVED, your changes go to a rescue copy in `star-party
 | `a`, `b`, `x` | Enter objects and add one, add a break, remove the slot |
 | `p` | Pin or unpin the slot. An `@` before its time marks it as pinned |
 | `o`, `O` | Search for a better order for this lane, or for each |
+| `P` | Plan the whole night, moving slots between telescopes too |
 | `n`, `t`, `X` | Add, change or remove a telescope |
 | `s` | Change the site, the date or the hours |
 | `c`, `?` | See the cards, or the keys and marks |

@@ -131,6 +131,19 @@ pub fn App.order_lanes(edit self, lanes: [Size]) {
   @notice = if hidden == 0 { outcome } else { "{outcome} Still not approved: {hidden}." }
 }
 
+pub fn App.plan_night(edit self) {
+  edit current = @planner else return
+  before = current.schedule.approved_count()
+  found = current.plan_night() else {
+    @notice = "No better arrangement was found."
+    return
+  }
+
+  moved = found.score.transferred.with_noun("slot", "slots")
+  approvals = "Approvals went from {before} to {current.schedule.approved_count()}."
+  @notice = "{moved} changed telescope. {approvals} Press u to undo."
+}
+
 fn all_but(position: Size?, take names: List<Name>) -> List<Name> {
   if position is some(own) { _ = names.remove(own) }
   names

@@ -127,13 +127,16 @@ fn score(after: Schedule, before: Schedule, origins: [List<Place>]) -> Score {
     }
   }
 
+  Score { ..as_it_is(after), transferred, retimed }
+}
+
+// The score for leaving every slot where it is.
+pub fn as_it_is(schedule: Schedule) -> Score {
   Score {
-    hidden: count(after, each => each.hidden_at is not none),
-    clashing: count(after, each => not each.clashing_lanes.is_empty()),
-    bright_or_late: count(after, each => each.is_too_bright or each.runs_late),
-    repeating: count(after, each => each.repeats_kind),
-    transferred,
-    retimed,
+    hidden: count(schedule, each => each.hidden_at is not none),
+    clashing: count(schedule, each => not each.clashing_lanes.is_empty()),
+    bright_or_late: count(schedule, each => each.is_too_bright or each.runs_late),
+    repeating: count(schedule, each => each.repeats_kind),
   }
 }
 

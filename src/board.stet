@@ -55,15 +55,15 @@ fn header(schedule: Schedule) {
 
 // Counts every lane, so a fault that's scrolled out of sight still shows.
 fn tally(schedule: Schedule) -> List<Run> {
-  var objects = 0, approved = 0, clashing = 0
+  var objects = 0, clashing = 0
   for lane, bookings in schedule.bookings {
     for row, booking in bookings {
       if booking.object is not none { objects += 1 }
-      if schedule.is_approved(lane, row) { approved += 1 }
       if not schedule.verdicts[lane][row].clashing_lanes.is_empty() { clashing += 1 }
     }
   }
 
+  approved = schedule.approved_count()
   style = if approved == objects { styles.good } else { styles.bad }
   var runs: List<Run> = [Run { text: "{approved}/{objects} approved ", style }]
   if clashing > 0 {

@@ -12,6 +12,7 @@ const keys = [
   ("a   b   x", "add an object, add a break, remove the slot"),
   ("p", "pin or unpin the slot"),
   ("o   O", "find the best order for this lane, or for each"),
+  ("P", "plan the whole night, moving slots between lanes"),
   ("n   t   X", "add, change or remove a telescope and its skyline"),
   ("Avoids, under n or t", "kinds of object that P won't move to that telescope"),
   ("s   c", "change the site, date or hours; see the cards"),

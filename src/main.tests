@@ -2,7 +2,7 @@
 import sockets { FakeSignals }
 import system { FakeDisk, FakeEnv, FakeLog, FakeStdin, FakeStdout }
 import unix { FakeTerminal }
-import ./samples { hilltop, hilltop_json, hilltop_json_with }
+import ./samples { hilltop, hilltop_json, hilltop_json_with, short_night }
 
 fn disk_with_plan() -> FakeDisk {
   var disk = FakeDisk.new()
@@ -148,4 +148,29 @@ test "no key that's pressed with Alt closes a form or changes the lanes behind i
   _ = main()
   telescopes = Plan.from_json(Fs.files["plan.json"]).telescopes
   expect telescopes.get(3)?.name == "Dob" and telescopes[..3] == hilltop().telescopes
+}
+
+// Opens the file, types the keys and quits. Returns the plan that's then in the file.
+fn after_a_run(keys: Str) -> Plan {
+  Stdin.after(1s, "{keys}q")
+  expect main() == 0
+  Plan.from_json(Fs.files["plan.json"])
+}
+
+test "a pin and what a telescope avoids are saved, and P heeds them in the next run" {
+  run_as_written()
+  Fs.files["plan.json"] = short_night().to_json().into_bytes()
+  saved = after_a_run(each("p", "lt\r\r\rNebula, comet\r"))
+  expect saved != short_night()
+
+  names = after_a_run("P").telescopes[0].slots.filter_map(slot => slot.object)
+  expect names.sorted() == ["Orion Nebula", "Saturn"]
+}
+
+test "if P finds nothing better, the file isn't touched" {
+  run_as_written()
+  written = " " + short_night(["Orion Nebula, Andromeda", "-, -"]).to_json()
+  Fs.files["plan.json"] = copy written.bytes
+  _ = after_a_run("P")
+  expect Fs.files["plan.json"] == written.bytes
 }

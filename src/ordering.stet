@@ -3,7 +3,8 @@
 import random
 import ./bookings { Booking }
 import ./objects { Kind }
-import ./plan { Slot }
+import ./pins { pins_hold }
+import ./plan { Plan, Slot, differ_only_in_slots, have_same_slots }
 import ./prospects { Prospect }
 import ./schedule { Schedule, clashing_lanes, repeats }
 import ./stretches { Spot, Trader }
@@ -41,6 +42,24 @@ type Search {
   prospects: List<Prospect>,
   // A slot's own faults depend only on its row and when it starts, so each is worked out once.
   known: Map<(Size, Int), Faults> = Map(),
+}
+
+// Puts these lanes in their best order, one after another, and returns the order that each was
+// given.
+pub fn order_lanes(edit plan: Plan, lanes: [Size]) -> List<List<Size>> {
+  claim have_same_slots(plan.telescopes, old plan.telescopes)
+  claim differ_only_in_slots(plan, old plan)
+  claim pins_hold(plan.telescopes, old plan.telescopes)
+
+  var before = copy plan.telescopes, orders = List<List<Size>>()
+  for lane in lanes {
+    order = best_order(Schedule.of(copy plan), lane)
+    plan.reorder(lane, order)
+    orders.push(order)
+  }
+
+  if not pins.are_held(plan.telescopes, before) { panic("an order keeps each pin's start") }
+  orders
 }
 
 // Returns the lane's rows in their new order, which is the present one unless another is better.

@@ -1,12 +1,15 @@
 // The plan that's being edited, with a cursor and a history. Every change goes through `commit`,
 // which works out the whole schedule again.
+import ./arrangement { Arrangement, faults, keeps_limits }
 import ./ordering
 import ./objects { Name }
 import ./pins { pins_hold }
 import ./plan {
   Minutes, Place, Plan, Slot, Telescope, copies, differ_only_in_slots, have_same_slots,
+  is_rearranged,
 }
 import ./schedule { Schedule }
+import ./whole_night
 
 pub table Direction | lanes: Int | rows: Int {
   up                | 0          | -1
@@ -191,10 +194,33 @@ pub fn Planner.order_lanes(edit self, lanes: [Size]) {
   claim pins_hold(@schedule.plan.telescopes, old @schedule.plan.telescopes)
 
   var changed = copy @plan()
-  for lane in lanes {
-    changed.reorder(lane, ordering.best_order(Schedule.of(copy changed), lane))
+  _ = ordering.order_lanes(edit changed, lanes)
+  @commit(changed, @cursor)
+}
+
+// Rearranges the whole night, as one step that can be undone, and the cursor follows its slot.
+// Returns none, and changes nothing, if there's no better arrangement to be found.
+pub fn Planner.plan_night(edit self) -> Arrangement? {
+  // **Within the limits, and better.** No slot is lost either, and nothing else changes.
+  claim if result is some(found) {
+    is_rearranged(@schedule.plan, old @schedule.plan, found.origins)
+      and keeps_limits(@schedule.plan, old @schedule, found.origins)
+      and found.schedule.plan == @schedule.plan
+      and faults(found.schedule) < faults(old @schedule)
+  } else {
+    identical(self, old self)
   }
 
-  if not pins.are_held(changed.telescopes, @plan().telescopes) { panic("an order moved a pin") }
-  @commit(changed, @cursor)
+  claim every slot: Slot {
+    copies(@schedule.plan.telescopes, slot) == copies(old @schedule.plan.telescopes, slot)
+  }
+
+  found = try whole_night.better_arrangement(@schedule)
+  var cursor = copy @cursor
+  for lane, origins in found.origins {
+    if origins.find(@cursor) is some(row) { cursor = Place { lane, row } }
+  }
+
+  @commit(copy found.schedule.plan, cursor)
+  found
 }

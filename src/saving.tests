@@ -65,7 +65,7 @@ test "a change that's made just before ordering survives a stop" with scenarios 
   })
 }
 
-test "whatever was changed is in the file before either search begins" with scenarios {
+test "whatever was changed is in the file before any search begins" with scenarios {
   on_a_machine(() => {
     keys = each("J", "L", "x", "b", "X", "a\r", "+-+", "t Two\x13", "s Two\x13")
     unhurried = open_plan()
@@ -75,7 +75,7 @@ test "whatever was changed is in the file before either search begins" with scen
 
     write_file("plan.json", hilltop_json)
     app = open_plan()
-    app.type_text("{keys}{each("o", "O")}")
+    app.type_text("{keys}{each("o", "O", "P")}")
     wait(50ms)
     app.signal(:kill)
     expect read_file("plan.json") == wanted
@@ -492,7 +492,7 @@ test "whatever fails, the copy has the old plan or the new one, and only the new
 test "the screen says that it's searching until the result is there" with scenarios {
   on_a_machine(() => {
     app = open_plan()
-    app.type_text(each("o", "O", "Oj", "jO"))
+    app.type_text(each("o", "O", "P", "Oj", "jO"))
     wait(1s)
     expect screen(app).contains("16/16 approved") and not screen(app).contains("Searching")
 

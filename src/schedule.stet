@@ -221,6 +221,15 @@ pub fn Schedule.is_approved(self, lane: Size, row: Size) -> Bool {
   @bookings[lane][row].object is not none and @verdicts[lane][row].hidden_at is none
 }
 
+pub fn Schedule.approved_count(self) -> Int {
+  var approved = 0
+  for lane, bookings in @bookings {
+    for row in 0..bookings.size { approved += Int(@is_approved(lane, row)) }
+  }
+
+  approved
+}
+
 // **Clashes.** If there's a minute when two telescopes point at the same place, or at two entries
 // for one object, both are flagged.
 pub proof fn shared_minute_is_flagged(

@@ -106,6 +106,10 @@ pub fn Scorer.update(edit self, stretches: [Stretch], lane: Size) {
   @score.repeating += repeating - replace(edit @repeats_by_lane[lane], repeating)
 }
 
+pub fn Scorer.update_all(edit self, stretches: [Stretch]) {
+  for lane in 0..@repeats_by_lane.size { @update(stretches, lane) }
+}
+
 fn Scorer.put(edit self, number: Size, lane: Size, start: Int) {
   if @standings[number].take() is some(previous) { _ = @count(number, previous, -1) }
 

@@ -9,7 +9,7 @@ test "after any trades, the running score and breaches agree with judging the wh
   var rng = random.new(seed), trader = Trader()
   before = Schedule.of(random_night(3, 10, edit rng))
   var scorer = Scorer(before), all = to_stretches(before.plan.places(), before)
-  for lane in 0..3 { scorer.update(all, lane) }
+  scorer.update_all(all)
 
   for _ in 0..40 {
     from = any_spot(all, rng.below(all.size), edit rng)

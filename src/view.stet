@@ -32,8 +32,8 @@ pub fn show(edit state: App, on_search: fn()) {
   if state.planner is none and state.form is none { ui.quit() }
 }
 
-// Ordering a very large night can take longer than the program is given to stop.
-pub fn may_be_slow(event: tui.Event) -> Bool { event is :key(:char('o' | 'O'), _) }
+// Searching a very large night can take longer than the program is given to stop.
+pub fn may_be_slow(event: tui.Event) -> Bool { event is :key(:char('o' | 'O' | 'P'), _) }
 
 fn show_save_problem(problem: SaveProblem) {
   ui.column(padding: (1, 0), style: styles.bad, () => {
@@ -77,6 +77,11 @@ fn show_board(edit state: App, on_search: fn()) {
   if count > 0 and ui.is_pressed(:char('O')) {
     on_search()
     state.order_lanes(List.filled_by(count, each => each))
+  }
+
+  if ui.is_pressed(:char('P')) {
+    on_search()
+    state.plan_night()
   }
 }
 

@@ -2,8 +2,8 @@ import time { Date }
 import tzdata
 import ./angles { Longitude }
 import ./cards
-import ./plan { Plan, Telescope }
-import ./samples { all_wrong, hilltop, hilltop_json_with }
+import ./plan { Place, Plan, Telescope }
+import ./samples { all_wrong, hilltop, hilltop_json_with, short_night }
 import ./schedule { Schedule }
 import ./site { ClockTime, Night, PartyDate, Site, ZoneName }
 
@@ -237,6 +237,7 @@ test "a card follows the latest change" {
 test "? explains the keys and the marks" {
   screen = screen_after("?")
   expect screen.contains("undo, redo") and screen.contains("its path in this slot")
+  expect screen.contains("plan the whole night") and screen.contains("Avoids")
   expect screen.contains("pin or unpin") and screen.contains("@                      pinned")
   expect screen_after("?q") == screen_after("")
 }
@@ -468,7 +469,7 @@ test "edits by hand shift or move a pinned slot, and a slot that's added after i
 }
 
 test "a search leaves a pinned slot where it's hidden, and mends what it can around it" {
-  screen = screen_after("jp{each("o", "O")}")
+  screen = screen_after("jp{each("o", "O", "P")}")
   expect screen.contains("\n@18:40 ✗ Orion Nebula") and screen.contains("\n 18:15 ✓ M15")
   expect screen.contains("15/16 approved") and not screen.contains("clashing")
 }
@@ -485,4 +486,60 @@ test "a telescope avoids the kinds that are typed, in any case, and an unknown o
 
 test "what a telescope avoids brings no warning, and can still be put there by hand" {
   expect screen_after("lt\r\r\rnebula, galaxy\rhjL") == screen_after("jL")
+}
+
+fn Desk.with_plan(take plan: Plan) -> Desk {
+  Desk { app: App.new(plan), session: ui.Session.new((80, 24)) }
+}
+
+fn Desk.plan(self) -> Plan { copy (@app.planner else panic("there's no plan")).plan() }
+
+test "P trades objects between telescopes and says so, as one step that the selection follows" {
+  var desk = Desk.with_plan(short_night())
+  first = desk.press("")
+  expect desk.press("O").contains("2/4 approved") and desk.plan() == short_night()
+
+  screen = desk.press("P")
+  wanted = short_night(["Saturn, Andromeda", "Orion Nebula, Pleiades"])
+  expect screen.contains("2 slots changed telescope. Approvals went from 2 to 4.")
+  expect screen.contains("Orion Nebula · nebula · 19:00-19:15") and desk.plan() == wanted
+  expect desk.press("P").contains("No better arrangement was found.")
+  expect desk.press("u") == first
+  expect desk.press("r").contains("Orion Nebula · nebula") and desk.plan() == wanted
+}
+
+test "P can approve every slot on three telescopes" {
+  var desk =
+    Desk.with_plan(short_night(["Orion Nebula, Andromeda", "Saturn, Pleiades", "M81, Almach"]))
+  expect desk.press("").contains("3/6 approved")
+  expect desk.press("P").contains("3 slots changed telescope. Approvals went from 3 to 6.")
+}
+
+test "P works around a pin until it's taken out" {
+  var desk = Desk.with_plan(short_night())
+  screen = desk.press("pP")
+  expect screen.contains("3/4 approved") and screen.contains("\n@19:00 ✗ Orion Nebula")
+  expect screen.contains("\n 19:15 ✓ Saturn")
+
+  _ = desk.press("upP")
+  expect desk.plan() == short_night(["Saturn, Andromeda", "Orion Nebula, Pleiades"])
+}
+
+test "P moves no slot between telescopes if ordering is enough" {
+  screen = screen_after("P")
+  expect screen.contains("0 slots changed telescope. Approvals went from 14 to 16.")
+  expect screen.contains("16/16 approved") and not screen.contains("clashing")
+}
+
+test "after P, the selection is on its own slot and not one like it, or still in its own lane" {
+  (lanes, keys, lane, row) = each(
+    // The first break keeps its start, so the second goes ahead of it.
+    (["Orion Nebula:10, -:10, -:10", "Andromeda"], "j", 0, 1),
+    (["Orion Nebula:10, -:10, -:10", "Andromeda"], "jj", 0, 0),
+    (["Orion Nebula, Andromeda", ""], "l", 1, 0),
+  )
+
+  var desk = Desk.with_plan(short_night(lanes))
+  expect desk.press("{keys}P").contains("1 slot changed telescope.")
+  expect desk.app.planner?.cursor == Place { lane, row }
 }
