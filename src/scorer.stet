@@ -5,7 +5,7 @@ import ./objects { Kind, SkyObject }
 import ./plan { Place, Slot }
 import ./prospects { Prospect }
 import ./schedule { Schedule, repeats }
-import ./stretches { Stretch }
+import ./stretches { Spot, Stretch }
 
 // What's true of a slot wherever it goes.
 data Facts {
@@ -33,11 +33,14 @@ pub type Scorer {
   pub readonly score: Score = Score {},
   // How many breaches there are of limits 2, 3 and 4. The stretches' ranges stand for the others.
   pub readonly breaches: Int = 0,
+  // How many slots have been looked at, which stands for the time that has been spent.
+  pub readonly work: Int = 0,
   facts: List<Facts>,
   prospects: List<Prospect>,
   closing: Int,
   // A slot has none until its lane is first scored.
   standings: List<Standing?>,
+  spots: List<Spot>,
   repeats_by_lane: List<Int>,
 }
 
@@ -70,6 +73,7 @@ pub fn Scorer.new(before: Schedule) -> Scorer {
     ),
     closing: before.night.length,
     standings: List.filled_by(places.size, _ => none),
+    spots: List.filled(places.size, Spot { stretch: 0, at: 0 }),
     repeats_by_lane: List.filled(telescopes.size, 0),
   }
 }
@@ -87,7 +91,8 @@ fn twins_of(number: Size, objects: [SkyObject?]) -> List<Size> {
 // The score is right once this has been called for each lane that has changed.
 pub fn Scorer.update(edit self, stretches: [Stretch], lane: Size) {
   var repeating = 0, last_kind: Kind? = none
-  for stretch in stretches[stretches.partition_point(each => each.lane < lane)..] {
+  for index in stretches.partition_point(each => each.lane < lane)..stretches.size {
+    stretch = stretches[index]
     if stretch.lane != lane { break }
 
     var start = stretch.start
@@ -97,6 +102,8 @@ pub fn Scorer.update(edit self, stretches: [Stretch], lane: Size) {
         @put(number, lane, start)
       }
 
+      @spots[number] = Spot { stretch: index, at }
+      @work += 1
       repeating += Int(repeats(last_kind, @facts[number].kind))
       last_kind = @facts[number].kind else last_kind
       start += @slots[number].minutes
@@ -108,6 +115,17 @@ pub fn Scorer.update(edit self, stretches: [Stretch], lane: Size) {
 
 pub fn Scorer.update_all(edit self, stretches: [Stretch]) {
   for lane in 0..@repeats_by_lane.size { @update(stretches, lane) }
+}
+
+pub fn Scorer.spot_of(self, number: Size) -> Spot { @spots[number] }
+
+// The lane that a slot was in, and when it started.
+pub fn Scorer.home_of(self, number: Size) -> (Size, Int) {
+  (@facts[number].home, @facts[number].old_start)
+}
+
+pub fn Scorer.has_fault(self, number: Size) -> Bool {
+  @standings[number] is some(now) and (now.is_hidden or now.clashes > 0 or now.is_bright_or_late)
 }
 
 fn Scorer.put(edit self, number: Size, lane: Size, start: Int) {
@@ -131,6 +149,7 @@ fn Scorer.put(edit self, number: Size, lane: Size, start: Int) {
 fn Scorer.count(edit self, number: Size, standing: Standing, sign: Int) -> Int {
   is_away = standing.lane != @facts[number].home
   var clashes = 0
+  @work += 2 + @facts[number].twins.size
   for twin in @facts[number].twins {
     edit other = @standings[twin] else continue
     if other.lane == standing.lane {

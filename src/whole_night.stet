@@ -1,4 +1,5 @@
 // Finds the best arrangement of all the slots in all the lanes.
+import ./annealing
 import ./arrangement { Arrangement, Score, faults, is_sound }
 import ./ordering
 import ./plan { Place }
@@ -13,13 +14,7 @@ pub fn better_arrangement(before: Schedule) -> Arrangement? {
   }
 
   ordered = checked(before, with_each_lane_ordered(before))
-  all = to_stretches(ordered.origins, before)
-  searched = if is_small(all) {
-    checked(before, to_origins(try_all(before, all), before))
-  } else {
-    copy ordered
-  }
-
+  searched = checked(before, search(before, ordered.origins))
   best = if searched.score < ordered.score { searched } else { ordered }
   if best.score < arrangement.as_it_is(before) { best } else { none }
 }
@@ -37,14 +32,27 @@ fn with_each_lane_ordered(before: Schedule) -> List<List<Place>> {
   List.filled_by(orders.size, lane => orders[lane].map(row => Place { lane, row }))
 }
 
+// Annealing gets about a second for 60 slots, and 4 for the largest night, since the screen waits.
+const work_per_slot = 2_500_000
+const most_work_to_anneal = 600_000_000
+
+fn search(before: Schedule, start: [List<Place>]) -> List<List<Place>> {
+  all = to_stretches(start, before)
+  if is_small(all) { return to_origins(try_all(before, all), before) }
+
+  work = min(work_per_slot * unpinned_count(all), most_work_to_anneal)
+  to_origins(annealing.improve(Scorer(before), all, work), before)
+}
+
+fn unpinned_count(all: [Stretch]) -> Int { all.sum(stretch => stretch.numbers.size) }
+
 // This takes in 3 telescopes with 7 slots, which have 181,440 arrangements.
 const most_work_to_try_all = 5_000_000
 
 // Whether there's time to try every arrangement. Each takes a look at every slot and stretch.
 fn is_small(all: [Stretch]) -> Bool {
-  free = all.sum(stretch => stretch.numbers.size)
-  var work = free + all.size
-  for placed in 0..free {
+  var work = unpinned_count(all) + all.size
+  for placed in 0..unpinned_count(all) {
     work *= all.size + placed
     if work > most_work_to_try_all { return false }
   }

@@ -116,3 +116,40 @@ test "a small night gets the best arrangement that there is" (seed: u32) {
   expect cost_of(found, before)
     == all_deals(before.plan).filter_map(deal => cost_of(deal, before)).min()
 }
+
+fn annealed(before: Schedule, work: Int) -> List<List<Place>> {
+  to_origins(
+    annealing.improve(Scorer(before), to_stretches(before.plan.places(), before), work),
+    before,
+  )
+}
+
+test "annealing keeps the limits on any night, never makes it worse, and repeats itself" (
+  seed: u32,
+) {
+  var rng = random.new(seed)
+  before = Schedule.of(random_night(1 + rng.below(6), rng.below(30), edit rng))
+  found = annealed(before, 50_000)
+  expect cost_of(found, before) is some(cost)
+    and cost <= (cost_of(before.plan.places(), before) else [])
+  expect annealed(before, 50_000) == found
+}
+
+test "annealing does as well as trying every arrangement, on nights where that can be done" {
+  var rng = random.new(each(0..12))
+  before = Schedule.of(random_night(3, 7, edit rng))
+  best = to_origins(try_all(before, to_stretches(before.plan.places(), before)), before)
+  expect cost_of(annealed(before, 1_000_000), before) == cost_of(best, before)
+}
+
+test "a night that's too large to try all of still has its objects traded" {
+  plan = short_night([
+    "Orion Nebula:10, Andromeda:10, Castor:10",
+    "Saturn:10, Pleiades:10, @-:10",
+    "M81:10, Almach:10, M37:10",
+  ])
+
+  before = Schedule.of(plan)
+  expect not is_small(to_stretches(before.plan.places(), before))
+  expect better_arrangement(before)?.score.hidden == 0
+}
