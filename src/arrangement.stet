@@ -26,16 +26,7 @@ pub fn Arrangement.of(before: Schedule, origins: [List<Place>]) -> Arrangement? 
   claim if result is some(made) { is_sound(made, before) }
 
   after = try before.plan.rearranged(origins)
-  if not pins.are_held(after.telescopes, before.plan.telescopes) { return none }
-
-  for lane, telescope in after.telescopes {
-    for row, origin in origins[lane] {
-      if origin.lane != lane and not may_arrive(after, telescope, row) { return none }
-    }
-
-    (earliest, latest) = allowed_ends(before, lane)
-    if not (earliest <= end_of(telescope.slots) <= latest) { return none }
-  }
+  if not is_within_limits(after, before, origins) { return none }
 
   schedule = Schedule.of(after)
   Arrangement { score: score(schedule, before, origins), schedule, origins: copy origins }
@@ -44,10 +35,13 @@ pub fn Arrangement.of(before: Schedule, origins: [List<Place>]) -> Arrangement? 
 pub spec fn is_sound(made: Arrangement, before: Schedule) -> Bool {
   is_rearranged(made.schedule.plan, before.plan, made.origins)
     and keeps_limits(made.schedule.plan, before, made.origins)
-    and made.score.hidden == faults(made.schedule).0
-    and made.score.clashing == faults(made.schedule).1
-    and made.score.bright_or_late == faults(made.schedule).2
-    and made.score.repeating == faults(made.schedule).3
+    and made.score.faults() == faults(made.schedule)
+    and made.score.transferred >= 0
+    and made.score.retimed >= 0
+}
+
+spec fn Score.faults(self) -> (Int, Int, Int, Int) {
+  (@hidden, @clashing, @bright_or_late, @repeating)
 }
 
 // **The five limits,** numbered as in NOTES.md.
@@ -76,6 +70,28 @@ spec fn ends_in_time(after: [Slot], before: [Slot], closing: Int) -> Bool {
   closing - 15 <= end <= closing or old_end <= end <= closing - 15 or closing <= end <= old_end
 }
 
+fn is_within_limits(after: Plan, before: Schedule, origins: [List<Place>]) -> Bool {
+  proved require is_rearranged(after, before.plan, origins)
+
+  claim if result { keeps_limits(after, before, origins) }
+
+  pins.are_held(after.telescopes, before.plan.telescopes)
+    and every lane, telescope in after.telescopes {
+      is_in_time(telescope.slots, before, lane) and every row, origin in origins[lane] {
+        origin.lane == lane or may_arrive(after, telescope, row)
+      }
+    }
+}
+
+fn is_in_time(slots: [Slot], before: Schedule, lane: Size) -> Bool {
+  require lane < before.plan.telescopes.size
+
+  claim result == ends_in_time(slots, before.plan.telescopes[lane].slots, before.night.length)
+
+  (earliest, latest) = allowed_ends(before, lane)
+  earliest <= end_of(slots) <= latest
+}
+
 fn may_arrive(plan: Plan, telescope: Telescope, row: Size) -> Bool {
   require row < telescope.slots.size
 
@@ -101,7 +117,7 @@ pub fn allowed_ends(before: Schedule, lane: Size) -> (Int, Int) {
   (min(end, closing - most_minutes_early), max(end, closing))
 }
 
-pub fn end_of(slots: [Slot]) -> Int {
+fn end_of(slots: [Slot]) -> Int {
   claim result == start_of(slots, slots.size)
 
   pins.starts(slots)[slots.size]
@@ -118,6 +134,8 @@ pub spec fn faults(schedule: Schedule) -> (Int, Int, Int, Int) {
 }
 
 fn score(after: Schedule, before: Schedule, origins: [List<Place>]) -> Score {
+  claim result.faults() == faults(after) and result.transferred >= 0 and result.retimed >= 0
+
   var transferred = 0, retimed = 0
   for lane, bookings in after.bookings {
     for row, booking in bookings {
@@ -132,6 +150,8 @@ fn score(after: Schedule, before: Schedule, origins: [List<Place>]) -> Score {
 
 // The score for leaving every slot where it is.
 pub fn as_it_is(schedule: Schedule) -> Score {
+  claim result.faults() == faults(schedule) and result.transferred == 0 and result.retimed == 0
+
   Score {
     hidden: count(schedule, each => each.hidden_at is not none),
     clashing: count(schedule, each => not each.clashing_lanes.is_empty()),

@@ -31,14 +31,14 @@ spec fn hold_in_lane(after: [Slot], before: [Slot]) -> Bool {
 }
 
 pub fn are_held(after: [Telescope], before: [Telescope]) -> Bool {
-  claim result == pins_hold(after, before)
+  claim if result { pins_hold(after, before) }
 
   after.size == before.size
     and every lane in 0..before.size { are_held_in_lane(after[lane].slots, before[lane].slots) }
 }
 
 fn are_held_in_lane(after: [Slot], before: [Slot]) -> Bool {
-  claim result == hold_in_lane(after, before)
+  claim if result { hold_in_lane(after, before) }
 
   (now, then) = (starts(after), starts(before))
   every row, slot in before {

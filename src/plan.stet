@@ -304,6 +304,37 @@ pub spec fn is_rearranged(after: Plan, before: Plan, origins: [List<Place>]) -> 
     }
 }
 
+// So there are as many of each slot as there were.
+pub proof fn rearranging_keeps_slots(
+  after: Plan,
+  before: Plan,
+  origins: [List<Place>],
+  slot: Slot,
+) {
+  require is_rearranged(after, before, origins)
+
+  claim copies(after.telescopes, slot) == copies(before.telescopes, slot)
+
+  copies_by_place(after.telescopes, origins, before, slot)
+  copies_by_place(before.telescopes, before.places(), before, slot)
+  permutation_sum(
+    origins.flat_map(lane => lane),
+    before.places().flat_map(lane => lane),
+    place => Int(before.slot_at(place) == slot),
+  )
+}
+
+proof fn copies_by_place(telescopes: [Telescope], places: [List<Place>], plan: Plan, slot: Slot) {
+  require places.size == telescopes.size
+  require every lane, telescope in telescopes {
+    places[lane].size == telescope.slots.size
+      and every row, each in telescope.slots { plan.slot_at(places[lane][row]) == each }
+  }
+
+  claim copies(telescopes, slot)
+    == places.flat_map(lane => lane).sum(place => Int(plan.slot_at(place) == slot))
+}
+
 // Fills each lane with the slots from these places. Returns none unless each is named once.
 pub fn Plan.rearranged(self, origins: [List<Place>]) -> Plan? {
   claim if result is some(after) { is_rearranged(after, self, origins) }

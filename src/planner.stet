@@ -216,6 +216,12 @@ pub fn Planner.plan_night(edit self) -> Arrangement? {
   }
 
   found = try whole_night.better_arrangement(@schedule)
+  prove every slot: Slot {
+    copies(found.schedule.plan.telescopes, slot) == copies(@schedule.plan.telescopes, slot)
+  } by {
+    plan.rearranging_keeps_slots(found.schedule.plan, @schedule.plan, found.origins, slot)
+  }
+
   var cursor = copy @cursor
   for lane, origins in found.origins {
     if origins.find(@cursor) is some(row) { cursor = Place { lane, row } }
