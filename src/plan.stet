@@ -317,11 +317,6 @@ pub proof fn rearranging_keeps_slots(
 
   copies_by_place(after.telescopes, origins, before, slot)
   copies_by_place(before.telescopes, before.places(), before, slot)
-  permutation_sum(
-    origins.flat_map(lane => lane),
-    before.places().flat_map(lane => lane),
-    place => Int(before.slot_at(place) == slot),
-  )
 }
 
 proof fn copies_by_place(telescopes: [Telescope], places: [List<Place>], plan: Plan, slot: Slot) {
