@@ -1,5 +1,5 @@
 import ./plan { Place, Plan, Slot, Telescope }
-import ./samples { hilltop }
+import ./samples { hilltop, hilltop_json_with }
 import ./site { ClockTime, Site }
 import ./skyline { Skyline }
 
@@ -158,4 +158,11 @@ test "a lane that's all pinned is left alone" {
   var sample = hilltop()
   for row in 0..6 { sample.toggle_pin(Place { lane: 0, row }) }
   expect ordered(sample, 0) == sample
+}
+
+// These came from the program before it had pins.
+test "lanes with no pins get the orders that they always did" {
+  var sample = Plan.from_json(hilltop_json_with("18:15", "17:15"))
+  expect order_lanes(edit sample, [0, 1, 2])
+    == [[0, 1, 3, 5, 4, 2], [3, 4, 2, 0, 1, 5], [0, 1, 2, 3, 4]]
 }

@@ -153,3 +153,13 @@ test "a night that's too large to try all of still has its objects traded" {
   expect not is_small(to_stretches(before.plan.places(), before))
   expect better_arrangement(before)?.score.hidden == 0
 }
+
+test "a larger night is never worse than ordering each lane would make it" {
+  var rng = random.new(each(0..3))
+  before = Schedule.of(random_night(4, 12, edit rng))
+  var ordered = copy before.plan
+  _ = ordering.order_lanes(edit ordered, [0, 1, 2, 3])
+
+  found = better_arrangement(before)?.schedule else before
+  expect arrangement.as_it_is(found) <= arrangement.as_it_is(Schedule.of(ordered))
+}
