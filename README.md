@@ -42,6 +42,10 @@ While the screen says NOT SAVED, your changes go to a rescue copy in `star-party
 | `c`, `?` | See the cards, or the keys and marks |
 | `u`, `r`, `q` | Undo, redo, quit |
 
+`P` looks for the arrangement with the fewest hidden slots, and then the fewest that clash, are too bright or late, lack variety, change telescope and change their start. It keeps each break with its telescope, never gives a telescope an object that it already has, and ends each lane in the last 15 minutes, or no further from them than it does now. With up to 3 telescopes and 7 slots in all, the result is the best there is. On larger nights it may not be, but it's never worse than what `O` gives. Six telescopes with ten slots each take about a second.
+
+`o`, `O` and `P` leave a pinned slot on its telescope and at its start, even if it's hidden there. Your own edits can still shift or move it.
+
 A skyline is a list of obstacles, as in `all 10, oaks 60-120 35, gym roof NW-NE 25`. Each has an optional name, the bearings that it covers going clockwise from true north, and its height in whole degrees. An object's coordinates are for J2000, as in `5 35 17` and `-5 23 28`.
 
 A telescope's optional **Avoids** field lists kinds of object, as in `galaxy, comet`. It only stops `P` from moving those to it.
@@ -64,6 +68,8 @@ Each proof is about calls that return, and takes the computed positions of the o
 - A zone fits exactly when it's UTC, or its clocks at the opening are within 4 hours of the longitude's time. The site's form never accepts one that doesn't fit, and every printed card of such a plan has a warning. That the form accepts the others, the warning's words and place, and showing it on the screen are only tested.
 - A position is rounded to the nearest degree and the nearest point of the compass. That the right position goes in each place on a card is only tested.
 - Moving a slot or ordering a lane never loses, repeats or resizes a slot, and never changes the site, an object or a skyline. That the keys act on the selected slot or lane is only tested. Changing a telescope keeps its lane, and an object's slots follow it to a new name.
+- A slot that was pinned has the same telescope and start after any search.
+- `P` either changes nothing, or leaves the night with fewer faults, taking the most serious first. It keeps the five limits in NOTES.md, never loses, repeats or resizes a slot, and changes nothing but where the slots are. The rules on pins, limits and lost slots hold because each search's answer is checked, as described below.
 - Undo brings back the last plan in the history and keeps the present one for redo, and the other way round. That each edit makes one step is only tested.
 - Only one function writes files. It only asks to replace contents that this copy of the program opened or tried to write, and it reports a plan as saved only if that succeeded, or if it has just read the file and found it as this copy left it. That it's called after each change, every second and at the end, and that the file reads back, are only tested.
 - That function writes the rescue copy too, and never takes a file that was already there for its own copy. Only one function removes files, and it only asks to remove contents that this copy of the program opened or tried to write.
@@ -71,6 +77,7 @@ Each proof is about calls that return, and takes the computed positions of the o
 
 ## What's checked as it runs
 - A file is refused if it has an unknown field, a value that's out of range, two objects with one name, or a slot whose object isn't listed. The program's own edits are proved never to make those last two.
+- Each search's answer is checked for its pins, and `P`'s also for its other limits and for having each slot once. One that failed would panic, and leave the plan as it was. That the searches pass is only tested.
 - An edit panics if it's given a lane, a row or an object that isn't there, or another object's name. The screen then says so, and the plan stays as it was before that key.
 
 ## What's only tested
@@ -78,5 +85,6 @@ Each proof is about calls that return, and takes the computed positions of the o
 - Reading coordinates and skylines, and the forms.
 - The screen, its keys, and the rest of the words on the cards. Edits are compared with the same edits on plain lists. Nothing checks the colors.
 - How good an order is. On short lanes it's compared with trying every order. On a long one the search may miss the best.
+- How good `P`'s arrangement is, including that it's no worse than `O`'s and the same each time. Small nights are compared with a slow model that tries every arrangement. Its speed, the counts that it shows and the selection following its slot are only tested too.
 - Saving and the rescue copy, including a closed terminal, kills, power cuts, a full disk, another program's changes and two copies that have one file open.
 - That earlier files can still be read. A test reads one, and `stet check` compares the saved types with the layout in saved/.
