@@ -82,7 +82,7 @@ pub fn random_night(lanes: Size, slots: Size, edit rng: random.Rng) -> Plan {
   plan.set_site(Site {
     ..plan.site,
     opens: ClockTime { hour, minute: 30 },
-    closes: ClockTime { hour: hour + (30 + length) / 60, minute: (30 + length) % 60 },
+    closes: ClockTime { hour: (hour + (30 + length) / 60) % 24, minute: (30 + length) % 60 },
   })
 
   for lane in 0..lanes {
