@@ -1,7 +1,7 @@
 # Notes
 
 ## Open questions
-None.
+- Should a pocket card's warnings be shorter? Its ticket gives a slot one line, and doesn't mention them. Rules 6 and 8 cover every card, so for now they're printed in full, on lines of their own.
 
 ## Rules that must always hold
 1. An object is approved only if it clears that telescope's skyline at every minute of its slot.
@@ -17,6 +17,9 @@ None.
 11. No search ever changes a pinned slot's telescope or start.
 12. `P` never breaks one of its five limits, and never leaves the night worse than it was.
 13. `P` never loses, repeats or resizes a slot, and changes nothing but where the slots are.
+14. A pocket card has every slot of its lane, in order, with the same start and direction as the full card.
+15. No line of a pocket card is wider than 40 columns.
+16. `--pocket` changes no file.
 
 ## Other rules
 - A slot is checked at each whole minute, including its last, and not between them. One from 20:00 to 20:15 is checked at 20:00, 20:01 and so on through 20:15.
@@ -40,6 +43,9 @@ None.
 - Over the whole night, `P` prefers the fewest hidden slots, then the fewest clashing, then the fewest too bright or late, then the fewest lacking variety, then the fewest on a different telescope, and then the fewest starting at a different time. Its result is never worse than what `O` would give, and the same plan always gives the same one.
 - `P` is one step to undo, or none if it finds nothing better. The selection follows its slot, or stays in its lane if that was empty. Six telescopes with ten slots each take at most 3 seconds.
 - While `o`, `O` or `P` is searching, the screen says so. Keys that are typed meanwhile take effect after it, in order.
+- A pocket card has the full card's warnings, in the same words: a slot's under its line, and the zone's under the date. They're wrapped and never cut short, even in a name.
+- On a pocket card, `below` stands for `below the horizon`, to leave room for the object's name.
+- If a telescope and its volunteer don't both fit on a pocket card's first line, the longer name is cut first, and each keeps at least 18 columns' room. A wide character or an emoji counts as two columns.
 - A slot lasts from a minute to a day, and includes the time to swing the telescope. A new one is as long as the one before it, or 15 minutes in an empty lane.
 - The date is the day when the party opens, from 1900 to 2199. It closes the next day unless its closing time is later than its opening time. A time that the clocks show twice means the first, and one that they skip means the moment when they jump.
 - A time zone is a name in the zone database, or the last part of one, such as `Denver`. An offset such as `GMT-7` is refused. `MST` and `GMT` have no summer time.
@@ -49,7 +55,7 @@ None.
 - In a form, a line break or a tab counts as a space.
 - The forms refuse a second object or telescope with the same name, in any case. An object can't be removed while it's in a lane.
 - The file is checked every second and at the end, even if nothing was edited. If it can't be written, or something else has changed or removed it, the screen says NOT SAVED and the file is left alone. If that's still so at the end, the plan is printed and the exit code is 1, or the signal's if one stopped the program. A file that can't be read as a plan is never overwritten.
-- A run keeps a rescue copy only once it has changed the plan, which includes entering a new plan's site and a change that was undone. The copy is written as promptly as a save. `--cards` never writes one.
+- A run keeps a rescue copy only once it has changed the plan, which includes entering a new plan's site and a change that was undone. The copy is written as promptly as a save. `--cards` and `--pocket` never write one.
 - The rescue folder is made when it's first needed, for its owner alone. A missing home folder is never made.
 - A copy's name is that of the plan's file without its ending, then a dash, eight random hex digits and `.json`. The first part is cut short only if the whole would pass 255 bytes.
 - A run never changes or removes another's copy. If something else changes or removes its own, it starts a new one under a new name. If its own can't be removed after a save, it tries again every second and at the end, and then leaves it.
