@@ -1,0 +1,113 @@
+import ./objects { SkyObject }
+import ./plan { Place, Plan }
+import ./samples { short_night }
+import ./site { ClockTime, Site }
+
+fn pages(plan: Plan) -> List<Text> {
+  printout(Schedule.of(plan)).split('\x0c').map(page => copy page)
+}
+
+// Runs of spaces count as one.
+fn squeezed(page: Str) -> List<Text> { page.lines().map(line => line.words().list().join(" ")) }
+
+fn fits(page: Str) -> Bool { page.lines().all(line => unicode.display_width(line) <= 40) }
+
+fn two_lanes() -> Plan { short_night(["Saturn, Andromeda", "Orion Nebula, Pleiades"]) }
+
+fn with_names(take plan: Plan, lane: Size, name: Str, volunteer: Str) -> Plan {
+  plan.set_telescope(lane, Telescope { ..plan.telescopes[lane], name, volunteer })
+  plan
+}
+
+fn with_andromeda_as(take plan: Plan, name: Str) -> Plan {
+  plan.set_object(5, SkyObject { ..plan.objects[5], name })
+  plan
+}
+
+test "a pocket card has a line for each slot, and says when to pack up" {
+  expect printout(Schedule.of(two_lanes())) == """
+    10-inch Dob · Maya
+    Sat 9 Jan 2027, 19:00-19:30 MST
+    19:00 Saturn              SW 217° 45° up
+    19:15 Andromeda            W 283° 70° up
+    19:30 pack up
+    \x0c8-inch SCT · Tomás
+    Sat 9 Jan 2027, 19:00-19:30 MST
+    19:00 Orion Nebula        SE 122° 25° up
+    19:15 Pleiades            SE 128° 67° up
+    19:30 pack up
+
+    """
+}
+
+test "a break has a line, and an empty lane with no volunteer still gets a card" {
+  plan = with_names(short_night(["Saturn:10, -:5, Andromeda:10", ""]), 1, "8-inch SCT", "")
+  printed = pages(plan)
+  expect squeezed(printed[0])[2..] == [
+    "19:00 Saturn SW 217° 45° up",
+    "19:10 break",
+    "19:15 Andromeda W 283° 70° up",
+    "19:25 pack up",
+  ]
+  expect printed[1] == "8-inch SCT\nSat 9 Jan 2027, 19:00-19:30 MST\nNothing is lined up yet.\n"
+}
+
+test "a lane runs past midnight, and a lone card has no form feed" {
+  var plan = short_night(["Pleiades, M81"])
+  (opens, closes) = (ClockTime { hour: 23, minute: 45 }, ClockTime { hour: 0, minute: 15 })
+  plan.set_site(Site { ..plan.site, opens, closes })
+  expect pages(plan).map(page => squeezed(page)) == [
+    [
+      "10-inch Dob · Maya",
+      "Sat 9 Jan 2027, 23:45-00:15 MST",
+      "23:45 Pleiades W 264° 47° up",
+      "00:00 M81 NE 23° 54° up",
+      "00:15 pack up",
+    ],
+  ]
+}
+
+test "a name is cut short only if it doesn't fit" {
+  (name, shown) = each(
+    ("The Great Andromeda Galaxy and its two companions", "The Great Andromeda…"),
+    ("The Andromeda Galaxy", "The Andromeda Galaxy"),
+    ("The Andromeda Galaxy!", "The Andromeda Galax…"),
+  )
+  expect pages(with_andromeda_as(two_lanes(), name))[0].lines()[3] == "19:15 {shown} W 283° 70° up"
+}
+
+test "a wide character counts as two columns" {
+  stars = "星".repeat(30)
+  page = pages(with_names(with_andromeda_as(two_lanes(), stars), 0, stars, "Maya"))[0]
+  expect fits(page) and page.lines()[0] == "{"星".repeat(16)}… · Maya"
+  expect page.lines()[3] == "19:15 {"星".repeat(9)}…  W 283° 70° up"
+}
+
+test "a telescope and its volunteer share the first line" {
+  (name, volunteer, shown) = each(
+    ("T".repeat(40), "", "T".repeat(40)),
+    ("T".repeat(41), "", "T".repeat(39) + "…"),
+    ("T".repeat(33), "Maya", "T".repeat(33) + " · Maya"),
+    ("T".repeat(34), "Maya", "T".repeat(32) + "… · Maya"),
+    ("T".repeat(3), "Maya".repeat(9), "TTT · {"Maya".repeat(8)}M…"),
+    ("T".repeat(50), "Maya".repeat(9), "{"T".repeat(17)}… · {"Maya".repeat(4)}Ma…"),
+  )
+  expect pages(with_names(two_lanes(), 0, name, volunteer))[0].lines()[0] == shown
+}
+
+test "a volunteer is never told to point up at something that has set" {
+  expect direction(Position { bearing: 27_000, height: -1230 }) == "W 270° 12° below"
+}
+
+test "a name can't add a line or a page, or send commands to the terminal" {
+  name = "A\x1b[2J\x0c\n\tB".repeat(9)
+  printed = pages(with_names(with_andromeda_as(two_lanes(), name), 0, name, name))
+  expect printed.size == 2 and printed[0].lines().size == 5
+  expect fits(printed[0]) and not printed[0].contains("\x1b")
+}
+
+test "a pin isn't on a pocket card" {
+  var pinned = two_lanes()
+  pinned.toggle_pin(Place { lane: 0, row: 0 })
+  expect pages(pinned) == pages(two_lanes())
+}
