@@ -1,14 +1,20 @@
-// The short card, to tape to a telescope's tube or read on a phone. It gives each slot a line.
+// The short card, to tape to a telescope's tube or read on a phone. It gives each slot a line,
+// and keeps all of the full card's warnings.
 import printf
 import unicode
+import unicode/wrapping
 import ./bookings { Booking }
 import ./cards
 import ./plan { Telescope }
 import ./schedule { Schedule }
 import ./site { Night }
 import ./sky { Position }
+import ./warnings { Warning }
 
 const card_width = 40
+
+// A slot's warnings go under its name, so that only the slots' times are in the margin.
+const margin_width = 6
 
 // Returns every telescope's card as plain text, with a form feed between them.
 pub fn printout(schedule: Schedule) -> Text {
@@ -22,7 +28,9 @@ fn page(schedule: Schedule, lane: Size) -> Text {
 }
 
 fn top(schedule: Schedule, lane: Size) -> Text {
-  "{title(schedule.plan.telescopes[lane])}\n{schedule.night.heading()}\n"
+  heading = "{title(schedule.plan.telescopes[lane])}\n{schedule.night.heading()}\n"
+  warning = warnings.for_zone(schedule) else return heading
+  heading + wrapped(warning, 0)
 }
 
 // The two names share the line, so that a long one doesn't push the other off it.
@@ -38,8 +46,17 @@ fn title(telescope: Telescope) -> Text {
 fn slots(schedule: Schedule, lane: Size) -> Text {
   require lane < schedule.bookings.size
 
-  schedule.bookings[lane].map(booking => slot_line(booking, schedule.night)).join("")
+  List.filled_by(schedule.bookings[lane].size, row => entry(schedule, lane, row)).join("")
 }
+
+fn entry(schedule: Schedule, lane: Size, row: Size) -> Text {
+  require lane < schedule.bookings.size, row < schedule.bookings[lane].size
+
+  slot_line(schedule.bookings[lane][row], schedule.night)
+    + warnings.for_slot(schedule, lane, row).map(warning_lines).join("")
+}
+
+fn warning_lines(warning: Warning) -> Text { wrapped("{warning}", margin_width) }
 
 // The name gets whatever room the time and the direction leave.
 fn slot_line(booking: Booking, night: Night) -> Text {
@@ -58,6 +75,35 @@ fn direction(position: Position) -> Text {
 fn ending(bookings: [Booking], night: Night) -> Text {
   last = bookings.last() else return "Nothing is lined up yet.\n"
   "{night.clock(last.end)} pack up\n"
+}
+
+// Breaks the text into lines that fit the card, at spaces where it can.
+fn wrapped(text: Str, indent: Size) -> Text {
+  room = card_width - indent
+  wrapping
+    .at_spaces(printable(text), F64(room), word => F64(unicode.display_width(word)))
+    .flat_map(line => pieces(line, room))
+    .map(piece => "{" ".repeat(indent)}{piece}\n")
+    .join("")
+}
+
+// Splits a word that's wider than the room, between its characters.
+fn pieces(word: Str, room: Int) -> List<Text> {
+  var done = List<Text>(), piece = "", used = 0
+  for character in unicode.graphemes(word) {
+    // Enough Hangul jamo in a row make one character that's wider than the card.
+    shown = unicode.truncate(character, room)
+    width = unicode.display_width(shown)
+    if used + width > room {
+      done.push(piece)
+      (piece, used) = ("", 0)
+    }
+
+    piece += shown
+    used += width
+  }
+
+  done + [piece]
 }
 
 // Text is measured only after this, since a control character's replacement takes a column.

@@ -1,6 +1,9 @@
+import random
+import time
+import tzdata
 import ./objects { SkyObject }
 import ./plan { Place, Plan }
-import ./samples { short_night }
+import ./samples { all_wrong, random_night, short_night }
 import ./site { ClockTime, Site }
 
 fn pages(plan: Plan) -> List<Text> {
@@ -110,4 +113,108 @@ test "a pin isn't on a pocket card" {
   var pinned = two_lanes()
   pinned.toggle_pin(Place { lane: 0, row: 0 })
   expect pages(pinned) == pages(two_lanes())
+}
+
+test "a slot's warnings are under its line, in the full card's words" {
+  expect pages(all_wrong())[3].ends_with("""
+    16:10 M81                    N 8° 20° up
+          NOT APPROVED: it's behind the oaks
+          at 16:10
+          CLASH: also showing on Ash and
+          Birch and Cedar
+          Too bright: it needs a darker sky
+          Runs late: the party closes at
+          16:10
+          No variety: it's the same kind of
+          object as the last one
+    16:20 pack up
+
+    """)
+}
+
+test "a name that's wider than the card is whole in a warning" {
+  plan = with_names(short_night(["Andromeda", "Andromeda"]), 1, "星".repeat(30), "")
+  expect squeezed(pages(plan)[0])[3..]
+    == ["CLASH: also showing on", "星".repeat(17), "星".repeat(13), "19:15 pack up"]
+}
+
+test "a zone that doesn't fit is under the date on every card, even an empty one" {
+  var plan = short_night(["Saturn", ""])
+  plan.set_site(Site { ..plan.site, time_zone: "Etc/GMT-7" })
+  expect pages(plan)[each(0, 1)].lines()[2..4]
+    == ["CHECK THE TIME ZONE: Etc/GMT-7 doesn't", "fit the longitude"]
+}
+
+// Reads a full card's slots as the words that its pocket card should have after the date.
+fn shortened(full_card: Str) -> Text {
+  var wanted = List<Text>(), end = ""
+  for paragraph in full_card.split_text("\n\n").list()[1..] {
+    [heading, ..] = paragraph.lines() else continue
+    if heading.contains("Nothing is lined up yet.") { return copy heading.trim() }
+
+    details = paragraph.lines()[1..].map(line => copy line.trim())
+    wanted.push(heading[..5])
+    wanted.push(heading[13..].cut_text(" (").0.replace("Break", "break"))
+    if details.first_where(line => line.starts_with("Point ")) is some(line) {
+      words = line.cut('.').0.replace(",", "")
+      wanted.push(words.words().list()[1..5].join(" "))
+    }
+
+    wanted.extend(details.filter(line => warnings.Concern.all.any(c => line.starts_with(c.title))))
+    end = heading[6..11]
+  }
+
+  "{wanted.join(" ")} {end} pack up"
+}
+
+test "a pocket card has the full card's slots, starts, directions and warnings" (seed: Int) {
+  var rng = random.new(seed)
+  plan = random_night(1 + rng.below(4), rng.below(30), edit rng)
+  full_cards = cards.printout(Schedule.of(plan))
+  expect pages(plan).all(page => fits(page))
+  expect pages(plan).map(page => squeezed(page)[2..].join(" "))
+    == full_cards.split('\x0c').map(page => shortened(page))
+}
+
+// Text whose width is easy to get wrong.
+table Scrap | text: Str {
+  letter    | "a"
+  space     | " "
+  wide      | "星"
+  accent    | "\u{301}"
+  heart     | "\u{2764}"
+  as_emoji  | "\u{fe0f}"
+  woman     | "\u{1f469}"
+  joiner    | "\u{200d}"
+  half_flag | "\u{1f1f3}"
+  jamo      | "\u{1100}"
+  tab       | "\t"
+  form_feed | "\x0c"
+}
+
+type Repeats = Int where 1 <= it <= 45
+
+test "no line is wider than 40 columns, whatever the names" (
+  runs: List<(Scrap, Repeats)>,
+  volunteer: Text,
+) {
+  name = runs.map(((scrap, count)) => scrap.text.repeat(count)).join("") + "x"
+  plan = with_names(with_andromeda_as(all_wrong(), name), 0, name, volunteer)
+  printed = pages(with_names(plan, 1, "Birch", name))
+  expect printed.size == 4 and printed.all(page => fits(page))
+  expect printed.all(page => page.contains("\n16:00 ") and page.contains(" E 78° 73° up\n"))
+}
+
+test "a single character that's wider than the card doesn't widen it" {
+  expect pages(with_names(all_wrong(), 0, "\u{1100}".repeat(30), "")).all(page => fits(page))
+}
+
+test "the date and the zone's warning fit, in every zone" {
+  var plan = short_night(["Saturn"])
+  date =
+    each(time.Date { year: 1900, month: 9, day: 26 }, time.Date { year: 2027, month: 9, day: 29 })
+  for time_zone in tzdata.names() {
+    plan.set_site(Site { ..plan.site, time_zone, date })
+    expect fits(pages(plan)[0])
+  }
 }
