@@ -23,6 +23,7 @@ Plans what each of a club's telescopes shows on a public night. Each telescope h
     cp examples/hilltop.json tmp/party.json
     tmp/lineup tmp/party.json            # press O to mend this sample's faults
     tmp/lineup tmp/party.json --cards    # prints the cards, a page each
+    tmp/lineup tmp/party.json --pocket   # prints short cards, 40 columns wide
 
 Name a file that doesn't exist to start a new plan. Changes are saved as you make them.
 
@@ -45,6 +46,15 @@ While the screen says NOT SAVED, your changes go to a rescue copy in `star-party
 `P` looks for the arrangement with the fewest hidden slots, and then the fewest that clash, are too bright or late, lack variety, change telescope and change their start. It keeps each break with its telescope, never gives a telescope an object that it already has, and ends each lane in the last 15 minutes, or no further from them than it does now. With up to 3 telescopes and 7 slots in all, the result is the best there is. On larger nights it may not be, but it's never worse than what `O` gives. Six telescopes with ten slots each take about a second.
 
 `o`, `O` and `P` leave a pinned slot on its telescope and at its start, even if it's hidden there. Your own edits can still shift or move it.
+
+A pocket card is for taping to the tube or reading on a phone. It gives each slot's start, its object and where to point then, with any warnings underneath. A name that doesn't fit on its line is cut short with `…`. Given both `--cards` and `--pocket`, the program prints only the pocket cards.
+
+    10-inch Dob · Maya
+    Sat 9 Jan 2027, 18:15-20:45 MST
+    18:15 Saturn               S 201° 49° up
+    18:40 Orion Nebula        SE 118° 22° up
+          NOT APPROVED: it's behind the oaks
+          at 18:40
 
 A skyline is a list of obstacles, as in `all 10, oaks 60-120 35, gym roof NW-NE 25`. Each has an optional name, the bearings that it covers going clockwise from true north, and its height in whole degrees. An object's coordinates are for J2000, as in `5 35 17` and `-5 23 28`.
 

@@ -12,6 +12,7 @@ import ./app { App, SaveProblem }
 import ./cards
 import ./plan { Plan }
 import ./plan_file { PlanFile }
+import ./pocket
 import ./rescue { Rescue }
 import ./schedule { Schedule }
 import ./view
@@ -19,7 +20,8 @@ import ./view
 // Plans a star party, which is kept in FILE.
 data Options {
   file: cli.File,
-  cards: Bool,  // print each volunteer's card, and exit
+  cards: Bool,   // print each volunteer's card, and exit
+  pocket: Bool,  // print a short card for each telescope, 40 columns wide, and exit
 }
 
 Options is cli.Cli { file as "FILE" }
@@ -132,16 +134,16 @@ fn edit_plan(path: Path) -> u8 {
   }
 }
 
-fn print_cards(path: Path) -> u8 {
+fn print_cards(path: Path, is_pocket: Bool) -> u8 {
   claim never uses files except [files.read]
 
   saved = Plan.from_json(io.read(path)) catch e {
     return io.report(1, "lineup: can't read the plan: {e}")
   }
 
-  io.write_stdout(cards.printout(Schedule.of(saved))) catch e {
-    return io.report(1, "lineup: can't print the cards: {e}")
-  }
+  schedule = Schedule.of(saved)
+  printout = if is_pocket { pocket.printout(schedule) } else { cards.printout(schedule) }
+  io.write_stdout(printout) catch e { return io.report(1, "lineup: can't print the cards: {e}") }
 
   0
 }
@@ -149,5 +151,5 @@ fn print_cards(path: Path) -> u8 {
 fn main() -> u8 {
   options = cli.read<Options>("lineup") catch e { return cli.report(e) }
   path = options.file.path()
-  if options.cards { print_cards(path) } else { edit_plan(path) }
+  if options.cards or options.pocket { print_cards(path, options.pocket) } else { edit_plan(path) }
 }

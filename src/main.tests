@@ -57,6 +57,37 @@ test "--cards says so if there's no plan" {
   expect main() == 1 and Log.lines.any(line => line.contains("no such file"))
 }
 
+test "--pocket prints only the pocket cards, needs no terminal and changes no file" {
+  plan = short_night([each("Saturn, Andromeda", "@Saturn, Andromeda"), "Orion Nebula, Pleiades"])
+  Terminal.attached = false
+  Fs.files["plan.json"] = plan.to_json().into_bytes()
+  files = copy Fs.files
+  for option in each("--pocket", "--cards --pocket", "--pocket --cards").words() {
+    Env.arguments.push(option)
+  }
+
+  expect main() == 0 and Stdout.out == pocket.printout(Schedule.of(plan)).bytes
+  expect Stdout.out.contains("\n19:30 pack up\n\x0c8-inch SCT · Tomás\n") and Fs.files == files
+}
+
+test "--pocket prints nothing for a plan with no telescopes" {
+  Fs.files["plan.json"] = short_night([]).to_json().into_bytes()
+  Env.arguments.push("--pocket")
+  expect main() == 0 and Stdout.out.is_empty()
+}
+
+test "--pocket says what --cards does of a missing or damaged file, and makes none" {
+  if each(true, false) { Fs.files.clear() } else { Fs.files["plan.json"] = copy "\{oops".bytes }
+  files = copy Fs.files
+  Env.arguments.push("--cards")
+  expect main() == 1
+
+  Env.arguments[1] = "--pocket"
+  expect main() == 1 and Stdout.out.is_empty() and Fs.files == files
+  expect Log.lines.size == 2 and Log.lines[1] == Log.lines[0]
+  expect Log.lines[1].contains("can't read the plan")
+}
+
 test "a file whose zone doesn't fit still prints, with a warning on each card" {
   Fs.files["plan.json"] = hilltop_json_with("America/Denver", "Etc/GMT-7")
   Env.arguments.push("--cards")

@@ -435,6 +435,7 @@ test "the rescue folder isn't made by a run that saves, only looks or prints" wi
     looking.type_text("q")
     expect looking.wait_for_exit(10s) == 1 and saving.exit_code() == 0
     expect scenarios.run_command("plan.json --cards").exit_code == 0
+    expect scenarios.run_command("plan.json --pocket").exit_code == 0
     expect not main_host().edit_disk(disk => disk.is_folder(rescue_folder))
   })
 }
