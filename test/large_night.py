@@ -1,6 +1,7 @@
 #!/usr/bin/env python3
 """Prints the cards for a very full night at sites around the world, and orders one on a terminal. Each
-slot is checked against a separate calculation, which uses matrices and the IAU's 2006 angles."""
+slot is checked against a separate calculation, which uses matrices and the IAU's 2006 angles. The
+pocket cards are checked against the full ones."""
 import fcntl
 import json
 import os
@@ -222,7 +223,27 @@ def check_cards(lanes, skylines, night):
         assert ("Runs late" in text) == (end > length), text
         assert ("No variety" in text) == (row > 0 and night.kinds[lanes[lane][row - 1]["object"]] == kind), text
 
+    check_pocket_cards(cards)
     return cards
+
+
+def check_pocket_cards(cards):
+    with open("plan.json", "rb") as file:
+        before = file.read()
+    pockets = subprocess.check_output([PROGRAM, "plan.json", "--pocket"]).decode()
+    with open("plan.json", "rb") as file:
+        assert file.read() == before and os.listdir() == ["plan.json"], "a file was changed"
+
+    for card, pocket in zip(cards.split("\f"), pockets.split("\f"), strict=True):
+        title, site_and_date = card.splitlines()[:2]
+        wanted = [title, site_and_date.removeprefix("Test · ")]
+        for text in SLOT.findall(card):
+            start, end, name = re.match(r"(\S+)-(\S+)  (\w+)", text).groups()
+            point, bearing, height, side = POINTING.search(text).groups()
+            wanted.append(f"{start} {name} {point} {bearing}° {height}° {side}")
+            wanted += text[:text.index("Point ")].splitlines()[1:]
+        assert pocket.split() == " ".join([*wanted, end, "pack up"]).split(), pocket
+        assert all(len(line) <= 40 for line in pocket.splitlines()), pocket
 
 
 all_cards = "".join(check_site(*site, random.Random(seed), is_ordered=seed == 0) for seed, site in enumerate(SITES))
