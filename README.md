@@ -74,8 +74,9 @@ Each proof is about calls that return, and takes the computed positions of the o
 - Two slots are flagged as clashing exactly when different telescopes show one object in the same minute, and the warning names every such telescope. Two entries are one object exactly when both are the Moon, or their coordinates are within the limits in NOTES.md. That those limits take in everything within 6′ in the sky is only tested.
 - A slot is too bright exactly when the Sun is too high for its kind at any of its minutes, by the limits in NOTES.md. It's late exactly when it ends after closing, and lacks variety exactly when the last object in its lane was of the same kind.
 - A schedule's times and verdicts are always those of the plan that it holds.
-- A slot gets a warning for each of those faults that it has, and for no other. Every slot is on its card, with its own warnings under its heading, and the printout has all the lines of each card, in order. Laying a line out on paper or on the screen is only tested.
-- A zone fits exactly when it's UTC, or its clocks at the opening are within 4 hours of the longitude's time. The site's form never accepts one that doesn't fit, and every printed card of such a plan has a warning. That the form accepts the others, the warning's words and place, and showing it on the screen are only tested.
+- A slot gets a warning for each of those faults that it has, and for no other. Every slot is on its full card, with its own warnings under its heading, and the printout has all the lines of each card, in order. Laying a line out on paper or on the screen is only tested.
+- A pocket card has every slot of its lane, in order. A slot's line begins with its whole start and, whatever the object's name, ends with the direction worked out for that moment. Each of its warnings is with it. That the start and the direction read as on the full card, that wrapping a warning loses none of it, and that no line is wider than 40 columns are only tested.
+- A zone fits exactly when it's UTC, or its clocks at the opening are within 4 hours of the longitude's time. The site's form never accepts one that doesn't fit, and every printed card, full or pocket, of such a plan has a warning. That the form accepts the others, the warning's words and place, and showing it on the screen are only tested.
 - A position is rounded to the nearest degree and the nearest point of the compass. That the right position goes in each place on a card is only tested.
 - Moving a slot or ordering a lane never loses, repeats or resizes a slot, and never changes the site, an object or a skyline. That the keys act on the selected slot or lane is only tested. Changing a telescope keeps its lane, and an object's slots follow it to a new name.
 - A slot that was pinned has the same telescope and start after any search.
@@ -83,7 +84,7 @@ Each proof is about calls that return, and takes the computed positions of the o
 - Undo brings back the last plan in the history and keeps the present one for redo, and the other way round. That each edit makes one step is only tested.
 - Only one function writes files. It only asks to replace contents that this copy of the program opened or tried to write, and it reports a plan as saved only if that succeeded, or if it has just read the file and found it as this copy left it. That it's called after each change, every second and at the end, and that the file reads back, are only tested.
 - That function writes the rescue copy too, and never takes a file that was already there for its own copy. Only one function removes files, and it only asks to remove contents that this copy of the program opened or tried to write.
-- After each attempt to save, the plan is in its file or is recorded as not saved. If it's not saved, and is new or has ever been edited, a rescue copy has been tried, which is recorded as kept only if it holds this plan. An attempt that fails doesn't discard the copy, and `--cards` changes no file. That a copy is written whenever it can be, that a run that only looks writes none, the copy's name and removal, and what the screen says are only tested.
+- After each attempt to save, the plan is in its file or is recorded as not saved. If it's not saved, and is new or has ever been edited, a rescue copy has been tried, which is recorded as kept only if it holds this plan. An attempt that fails doesn't discard the copy, and printing the cards, with `--cards` or `--pocket`, changes no file. That a copy is written whenever it can be, that a run that only looks writes none, the copy's name and removal, and what the screen says are only tested.
 
 ## What's checked as it runs
 - A file is refused if it has an unknown field, a value that's out of range, two objects with one name, or a slot whose object isn't listed. The program's own edits are proved never to make those last two.
@@ -91,7 +92,7 @@ Each proof is about calls that return, and takes the computed positions of the o
 - An edit panics if it's given a lane, a row or an object that isn't there, or another object's name. The screen then says so, and the plan stays as it was before that key.
 
 ## What's only tested
-- The positions themselves, and local times. They match worked examples from Meeus's *Astronomical Algorithms*, and the cards' times, directions and warnings match a separate calculation at three sites.
+- The positions themselves, and local times. They match worked examples from Meeus's *Astronomical Algorithms*, and the cards' times, directions and warnings match a separate calculation at three sites. Pocket cards are compared with the full ones.
 - Reading coordinates and skylines, and the forms.
 - The screen, its keys, and the rest of the words on the cards. Edits are compared with the same edits on plain lists. Nothing checks the colors.
 - How good an order is. On short lanes it's compared with trying every order. On a long one the search may miss the best.

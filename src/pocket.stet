@@ -18,13 +18,22 @@ const margin_width = 6
 
 // Returns every telescope's card as plain text, with a form feed between them.
 pub fn printout(schedule: Schedule) -> Text {
+  claim every lane in 0..schedule.bookings.size { result.contains(page(schedule, lane)) }
+
   List.filled_by(schedule.bookings.size, lane => page(schedule, lane)).join("\x0c")
 }
 
 fn page(schedule: Schedule, lane: Size) -> Text {
   require lane < schedule.bookings.size
 
-  top(schedule, lane) + slots(schedule, lane) + ending(schedule.bookings[lane], schedule.night)
+  claim result.contains(entries(schedule, lane).join(""))
+
+  // **No silent zone.** A zone that doesn't fit the site is on every card.
+  claim if warnings.for_zone(schedule) is some(warning) { result.contains(wrapped(warning, 0)) }
+
+  top(schedule, lane)
+    + entries(schedule, lane).join("")
+    + ending(schedule.bookings[lane], schedule.night)
 }
 
 fn top(schedule: Schedule, lane: Size) -> Text {
@@ -43,14 +52,24 @@ fn title(telescope: Telescope) -> Text {
   "{first} · {unicode.truncate(volunteer, room - unicode.display_width(first))}"
 }
 
-fn slots(schedule: Schedule, lane: Size) -> Text {
+fn entries(schedule: Schedule, lane: Size) -> List<Text> {
   require lane < schedule.bookings.size
 
-  List.filled_by(schedule.bookings[lane].size, row => entry(schedule, lane, row)).join("")
+  // **Every slot, in order.** There's one entry for each, and no other.
+  claim result.size == schedule.plan.telescopes[lane].slots.size
+  claim every row in 0..result.size { result[row] == entry(schedule, lane, row) }
+
+  List.filled_by(schedule.bookings[lane].size, row => entry(schedule, lane, row))
 }
 
 fn entry(schedule: Schedule, lane: Size, row: Size) -> Text {
   require lane < schedule.bookings.size, row < schedule.bookings[lane].size
+
+  // **No hidden warning.** The slot's line comes first, and each of its warnings is with it.
+  claim result.starts_with(slot_line(schedule.bookings[lane][row], schedule.night))
+  claim every warning in warnings.for_slot(schedule, lane, row) {
+    result.contains(warning_lines(warning))
+  }
 
   slot_line(schedule.bookings[lane][row], schedule.night)
     + warnings.for_slot(schedule, lane, row).map(warning_lines).join("")
@@ -60,6 +79,12 @@ fn warning_lines(warning: Warning) -> Text { wrapped("{warning}", margin_width) 
 
 // The name gets whatever room the time and the direction leave.
 fn slot_line(booking: Booking, night: Night) -> Text {
+  // **Never cut.** Whatever the name, the line has the whole start and the whole direction then.
+  claim result.starts_with("{night.clock(booking.start)} ")
+  claim if booking.object is some(object) {
+    result.ends_with(" {direction(object.position(night, booking.start))}\n")
+  }
+
   start = night.clock(booking.start)
   object = booking.object else return "{start} break\n"
   way = direction(object.position(night, booking.start))
