@@ -67,24 +67,36 @@ The Moon and the planets stay at the coordinates entered, so enter the ones for 
 The site's form refuses a time zone that's more than 4 hours from the time that the longitude gives, unless it's `UTC`. If a file has such a zone, the board and every card say CHECK THE TIME ZONE. A wrong zone within 4 hours isn't caught.
 
 ## What's proved
-Each proof is about calls that return, and takes the computed positions of the objects and the Sun as given.
+The proofs take the local times and the computed positions of the objects and the Sun as given, and don't rule out a panic or a hang. That each key and option does the right thing to the right slot, and what the screen shows, are only tested.
 
-- An object is approved exactly when its position is above the horizon, and above or beside each of that telescope's obstacles, at every minute of its slot.
+Slots and warnings:
+- An object is approved exactly when it's above the horizon, and above or beside each of that telescope's obstacles, at every whole minute of its slot.
 - Slots in one lane never overlap. They run back to back from the opening, each for its own length.
 - Two slots are flagged as clashing exactly when different telescopes show one object in the same minute, and the warning names every such telescope. Two entries are one object exactly when both are the Moon, or their coordinates are within the limits in NOTES.md. That those limits take in everything within 6′ in the sky is only tested.
 - A slot is too bright exactly when the Sun is too high for its kind at any of its minutes, by the limits in NOTES.md. It's late exactly when it ends after closing, and lacks variety exactly when the last object in its lane was of the same kind.
-- A schedule's times and verdicts are always those of the plan that it holds.
-- A slot gets a warning for each of those faults that it has, and for no other. Every slot is on its full card, with its own warnings under its heading, and the printout has all the lines of each card, in order. Laying a line out on paper or on the screen is only tested.
-- A pocket card has every slot of its lane, in order. A slot's line begins with its whole start and, whatever the object's name, ends with the direction worked out for that moment. Each of its warnings is with it. That the start and the direction read as on the full card, that wrapping a warning loses none of it, and that no line is wider than 40 columns are only tested.
-- A zone fits exactly when it's UTC, or its clocks at the opening are within 4 hours of the longitude's time. The site's form never accepts one that doesn't fit, and every printed card, full or pocket, of such a plan has a warning. That the form accepts the others, the warning's words and place, and showing it on the screen are only tested.
-- A position is rounded to the nearest degree and the nearest point of the compass. That the right position goes in each place on a card is only tested.
-- Moving a slot or ordering a lane never loses, repeats or resizes a slot, and never changes the site, an object or a skyline. That the keys act on the selected slot or lane is only tested. Changing a telescope keeps its lane, and an object's slots follow it to a new name.
-- A slot that was pinned has the same telescope and start after any search.
-- `P` either changes nothing, or leaves the night with fewer faults, taking the most serious first. It keeps the five limits in NOTES.md, never loses, repeats or resizes a slot, and changes nothing but where the slots are. The rules on pins, limits and lost slots hold because each search's answer is checked, as described below.
-- Undo brings back the last plan in the history and keeps the present one for redo, and the other way round. That each edit makes one step is only tested.
-- Only one function writes files. It only asks to replace contents that this copy of the program opened or tried to write, and it reports a plan as saved only if that succeeded, or if it has just read the file and found it as this copy left it. That it's called after each change, every second and at the end, and that the file reads back, are only tested.
-- That function writes the rescue copy too, and never takes a file that was already there for its own copy. Only one function removes files, and it only asks to remove contents that this copy of the program opened or tried to write.
-- After each attempt to save, the plan is in its file or is recorded as not saved. If it's not saved, and is new or has ever been edited, a rescue copy has been tried, which is recorded as kept only if it holds this plan. An attempt that fails doesn't discard the copy, and printing the cards, with `--cards` or `--pocket`, changes no file. That a copy is written whenever it can be, that a run that only looks writes none, the copy's name and removal, and what the screen says are only tested.
+- A slot gets a warning for each of those faults that it has, and for no other.
+- Times and warnings are always worked out from the plan as it is now.
+- A zone fits exactly when it's UTC, or its clocks at the opening are within 4 hours of the longitude's time. The site's form never accepts one that doesn't fit. That it accepts the others is only tested.
+
+Printed cards, whose wording, wrapping and width are only tested:
+- A full card has every slot of its lane, each with its own warnings. That the slots come in order, with the right times and directions, is only tested.
+- A pocket card has every slot of its lane, in order, each with its warnings. No name, however long, cuts a slot's start or direction short. That those read as on the full card is only tested.
+- If the zone doesn't fit, every card has a warning.
+- A position is rounded to the nearest degree and the nearest point of the compass.
+- Printing the cards changes no file.
+
+Edits and searches:
+- Moving a slot, `o`, `O` and `P` never lose, repeat or resize a slot, and never change the site, an object or a skyline.
+- Changing a telescope keeps its slots, and an object's slots follow it to a new name.
+- A pinned slot has the same telescope and start after any search, and `P` keeps the five limits in NOTES.md. These two rules, and that `P` loses no slot, hold because each search's answer is checked as it runs.
+- `P` either changes nothing, or leaves the night with fewer faults, taking the most serious first. There's no such proof for `o` or `O`.
+- Undo brings back the plan as it was a step earlier, and redo reverses that. That each edit is one step is only tested.
+
+Saving, whose timing is only tested:
+- A file is written over or removed only if it's found to hold what this run opened or tried to write, so another program's change is left alone. That nothing but a rescue copy is ever removed is only tested.
+- A rescue copy never takes over a file that was already there.
+- A plan counts as saved only if it has just been written, or its file has just been read and found as this run left it. That the file reads back as the same plan is only tested.
+- If a save fails, the plan is marked as not saved, and no rescue copy is discarded. If the plan is new or has been edited, a rescue copy is tried, and it counts as kept only if it holds the present plan. That it's written whenever it can be is only tested.
 
 ## What's checked as it runs
 - A file is refused if it has an unknown field, a value that's out of range, two objects with one name, or a slot whose object isn't listed. The program's own edits are proved never to make those last two.
@@ -94,8 +106,8 @@ Each proof is about calls that return, and takes the computed positions of the o
 ## What's only tested
 - The positions themselves, and local times. They match worked examples from Meeus's *Astronomical Algorithms*, and the cards' times, directions and warnings match a separate calculation at three sites. Pocket cards are compared with the full ones.
 - Reading coordinates and skylines, and the forms.
-- The screen, its keys, and the rest of the words on the cards. Edits are compared with the same edits on plain lists. Nothing checks the colors.
-- How good an order is. On short lanes it's compared with trying every order. On a long one the search may miss the best.
+- The screen, its keys, and the words on the cards. Edits are compared with the same edits on plain lists. Nothing checks the colors.
+- How good an order is. On short lanes it's compared with trying every order, counting only that lane's faults. On a long one the search may miss the best.
 - How good `P`'s arrangement is, including that it's no worse than `O`'s and the same each time. Small nights are compared with a slow model that tries every arrangement. Its speed, the counts that it shows and the selection following its slot are only tested too.
 - Saving and the rescue copy, including a closed terminal, kills, power cuts, a full disk, another program's changes and two copies that have one file open.
 - That earlier files can still be read. A test reads one, and `stet check` compares the saved types with the layout in saved/.
