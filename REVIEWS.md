@@ -37,3 +37,39 @@ Neither README.md nor NOTES.md rules these out, but each could hurt. They're at 
 8. **Should an emoji that's made of several characters count as two columns?** It does on terminals that join them. By the C library's count, which doesn't, a pocket card with a name of such emoji had a line 52 columns wide.
 9. **Should a card warn of a planet's old coordinates?** Changing the sample's year to 2029 gives one notice, until the next key. The cards then point to where Saturn was in 2027, with no warning. The Moon is fixed in the same way, even within a night.
 10. **Should a run that has only looked keep a rescue copy?** If the file is removed meanwhile, the screen says NOT SAVED, and a kill then loses the only copy. With no home folder, closing the terminal at NOT SAVED loses an edited plan too.
+
+## 9 January 2027, a second review, of 6629c0d
+Two more bugs were found. In each, a form misreads what was typed and says nothing, so a hidden object can be approved. The code hasn't changed since the review above, so its bugs and questions stand.
+
+### What was tried
+- About 130 odd entries pasted into the forms: coordinates as books and catalogs print them, zones, times, mistyped skylines, control characters and bytes that aren't UTF-8. About 30 files with a field of the wrong type or at the edge of its range.
+- 1,020 nights that were built to have no hidden slot and then shuffled, with and without pins. `o` approved every slot again on all 840 lanes, of 6 to 25 slots. So did `P` on all 180 nights, of up to six telescopes with ten slots each.
+- Files and folders without permission, a limit on a file's size, odd and very long file names, a dangling link, and odd or empty values of `HOME`. Each change was saved, or else flagged and printed. Saving keeps a file's permissions.
+- `kill`, `kill -HUP` and leaving the shell after Ctrl-Z, which all save the change. A terminal that stops taking output: the change that had been made was saved, though a signal then took 10 s to end the program.
+- A list of 13,226 objects, 5,000 edits in a row, 100 telescopes, lanes of 110 slots, and slots a day long. No search took over 4 s.
+- Forms, the list and the cards in a small window, a note longer than the screen, canceling one form and opening another, and undoing after every telescope was removed.
+
+### Bugs
+**1. An angle with its unit before the decimal point, such as `5h.588` or `-5°.39`, is accepted as a different angle.**
+- Input: open a copy of examples/hilltop.json. Press `j` and `J`, which moves the Dob's Orion Nebula to 19:05. Press `a`, select the Orion Nebula and press `e`. Replace its right ascension with `5h.588`, and press Ctrl-S and Esc.
+- Right answer: the same as for `5.588h`, or else a refusal. Almanacs and astronomy books print the unit over the decimal point, and this is how that's typed. With `5.588h` the object is at 05h35m17s, and the slot says `NOT APPROVED: it's behind the oaks at 19:05`. Rules 1 and 6 of NOTES.md rule out approving it, or pointing elsewhere.
+- What it did: it saved 05h00m35s, nearly 9° away, and said `Approved: it clears this skyline at every minute`. The pocket card has `SE 131° 32° up` and no warning, where the object is at `SE 123° 26° up`. A file with `5h.588` is read in the same way.
+- Other fields and units go wrong too, by less:
+
+  | Field | Typed | Means | Saved as |
+  |-|-|-|-|
+  | Right ascension | `83°.82` | 05h35m17s | 05h32m03s |
+  | Right ascension | `5h35m.3` | 05h35m18s | 05h35m00s |
+  | Declination | `-5°.39` | -05°23'24" | -05°00'23" |
+  | Latitude | `40°.5 N` | 40°30'00" N | 40°00'30" N |
+  | Longitude | `105°.27 W` | 105°16'12" W | 105°00'16" W |
+
+**2. An obstacle with bearings such as `ENE-SSE` is dropped from the skyline if no comma follows it.**
+- Input: open a copy of examples/hilltop.json, and press `t`. Replace the Dob's skyline with `oaks ENE-SSE 35; library 250-300 20`, and press Ctrl-S. Pasting the two obstacles on separate lines, with no semicolon, does the same.
+- Right answer: a refusal, or a skyline that has the oaks. NOTES.md says that the form refuses a name with two bearings in a row, since that may be another obstacle that was mistyped. It does refuse `oaks NE-SE 35; library 250-300 20`, and it refuses `ENE-SSE` when a comma follows. With those bearings in degrees, as `oaks 68-158 35`, the Orion Nebula isn't approved at 18:40.
+- What it did: it accepted the text as one obstacle, from 250° to 300°, with the oaks as part of its name. The Orion Nebula was approved at 18:40, at 22° up behind oaks of 35°, and its card has no warning. The form still shows the oaks when it's opened again. `oaks east-southeast 35` is swallowed in the same way.
+
+### For the owner to decide
+1. **Should a declination of four digits be refused?** Some catalogs run degrees and minutes together. `-0523` is refused, but within a degree of the equator the minutes are taken for degrees, so `-0045` is saved as 45° south.
+2. **Should "in view here" have a row of its own?** At 80 columns it's cut off when the object is below the horizon for its whole slot, which is when it's most wanted. Add Albireo to the end of the SCT's lane, and the row ends `in view here…`. The list under `a` has the times.
+3. **Should saving say that a file has another hard link?** The link is broken at the first save, and the other name keeps the old plan, so cards that are printed from it are out of date.
