@@ -50,6 +50,22 @@ test "a longitude has to say which side it's on" {
   expect Longitude.read(each("105.25", "181 E", "10 N", "-10 W")) is none
 }
 
+test "a point straight after a unit's mark continues the number before that mark" {
+  expect RightAscension.read(each("5h.588", "83°.82", "5h35m17s.3"))?.text() == "05h35m17s"
+  expect RightAscension.read("5h35m.3")?.text() == "05h35m18s"
+  expect Declination.read("-5°.39")?.text() == `-05°23'24"`
+  expect Declination.read("-5°23'.5")?.text() == `-05°23'30"`
+  expect Latitude.read("40°.5 N")?.text() == `40°30'00" N`
+  expect Longitude.read("105°.27 W")?.text() == `105°16'12" W`
+}
+
+test "only an angle's first number may begin with a point" {
+  expect RightAscension.read(each("5h .588", "5 35 .3", "5:.588", "5h.588 10m")) is none
+  expect Declination.read("-5 .39") is none
+  expect RightAscension.read(".5h")?.text() == "00h30m00s"
+  expect Declination.read("-.39")?.text() == `-00°23'24"`
+}
+
 // Each way to write 33 52 08, and whether a side that follows it can only be a side.
 fn spelling() -> (Text, Bool) {
   (degrees, minutes, seconds) =

@@ -3,6 +3,7 @@ import tzdata
 import ./angles { Longitude }
 import ./cards
 import ./plan { Place, Plan, Telescope }
+import ./pocket
 import ./samples { all_wrong, hilltop, hilltop_json_with, short_night }
 import ./schedule { Schedule }
 import ./site { ClockTime, Night, PartyDate, Site, ZoneName }
@@ -172,6 +173,23 @@ test "changing an object changes it in every lane" {
   screen = screen_after("ae\x15Sirius\r\r\x156 45 09\r\x15-16 43\x13\x1b")
   expect screen.contains("18:15 ✗ Sirius") and screen.count("✗ Sirius") == 2
   expect not screen.contains("Saturn")
+}
+
+test "a right ascension from an almanac puts the Orion Nebula behind the oaks, typed or in a file" {
+  var desk = Desk()
+  screen = desk.press("jJa{"j".repeat(8)}e\r\r\x155h.588\x13q")
+  expect screen.contains("NOT APPROVED: it's behind the oaks at 19:05")
+
+  saved = desk.plan().to_json()
+  expect saved.contains(`"right_ascension": "05h35m17s"`)
+
+  card = pocket.printout(Schedule.of(desk.plan()))
+  expect card.contains("""
+    19:05 Orion Nebula        SE 123° 26° up
+          NOT APPROVED: it's behind the oaks
+          at 19:05
+    """)
+  expect pocket.printout(Schedule.of(Plan.from_json(saved.replace("05h35m17s", "5h.588")))) == card
 }
 
 test "an object can be removed only once no lane has it" {
