@@ -1,3 +1,5 @@
+import random
+
 test "a declination is read as atlases print it" {
   text = each(
     "-5 23 28",
@@ -97,6 +99,65 @@ test "however an angle is written, a sign or a clear side is enough, and both ar
   if is_side_clear {
     expect Latitude.read("{angle}{each("S", " S")}") == Latitude { arcseconds: -121_928 }
     expect Latitude.read("{each("+", "-")}{angle} {each("N", "S")}") is none
+  }
+}
+
+// Some text, and the angle that its writer meant, in thousandths of a second. That's none if nobody
+// could be sure of it.
+data Written { text: Text, meant: Int? }
+
+// Writes one to three numbers, with these marks or without, and a fraction wherever one might go.
+fn write_angle(marks: [Str], edit rng: random.Rng) -> Written {
+  var text = "", seconds = 0
+  last = rng.below(3)
+  for place in 0..=last {
+    if place > 0 {
+      text.add([marks[place - 1], "{marks[place - 1]} ", " ", ":"][rng.below(4)])
+    }
+
+    number = rng.below(if place == 0 { 23 } else { 60 })
+    text.add(number.zero_pad(1 + rng.below(3)))
+    seconds += number * 60.pow(2 - place)
+  }
+
+  thousandths = rng.below(1000)
+  (fraction, mark) = (".{thousandths.zero_pad(3)}", marks[last])
+  meant = 1000 * seconds + thousandths * 60.pow(2 - last)
+  clear = ["{fraction}{mark}", "{fraction} {mark}", "{mark}{fraction}", " {mark}{fraction}"]
+  if rng.below(2) == 0 { return Written { text: text + clear[rng.below(4)], meant } }
+
+  second_mark = ["h", "d", "m", "'", `"`][rng.below(5)]
+  unclear = [
+    "{mark} {fraction}",
+    " {fraction}",
+    ":{fraction}",
+    "{mark}{fraction} 10",
+    "{fraction}{mark}{fraction}",
+    "{mark}{fraction}{second_mark}",
+    "{mark}{second_mark}",
+  ]
+
+  Written { text: text + unclear[rng.below(unclear.size)], meant: none }
+}
+
+// `unit` is how many thousandths of a written second there are in each second that was read.
+fn Written.is_read_as(self, seconds: Int?, unit: Int = 1000) -> Bool {
+  meant = @meant else return seconds is none
+  seconds is some(found) and 2 * (found * unit - meant).abs() <= unit.abs()
+}
+
+test "an angle that's accepted is the one that was written, to the nearest second" (seed: u32) {
+  var rng = random.new(seed)
+  hours = write_angle(["h", "m", "s"], edit rng)
+  expect hours.is_read_as(RightAscension.read(hours.text)?.seconds)
+
+  marks = [["d", "m", "s"], ["°", "'", `"`], ["º", "′", "\u{2033}"]][rng.below(3)]
+  degrees = write_angle(marks, edit rng)
+  expect degrees.is_read_as(Declination.read("+{degrees.text}")?.arcseconds)
+  expect degrees.is_read_as(Latitude.read("{degrees.text} S")?.arcseconds, unit: -1000)
+  expect degrees.is_read_as(Longitude.read("{degrees.text} W")?.arcseconds, unit: -1000)
+  if degrees.text.contains(marks[0]) {
+    expect degrees.is_read_as(RightAscension.read(degrees.text)?.seconds, unit: 15_000)
   }
 }
 
