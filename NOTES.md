@@ -20,6 +20,7 @@
 14. A pocket card has every slot of its lane, in order, with the same start and direction as the full card.
 15. No line of a pocket card is wider than 40 columns.
 16. `--pocket` changes no file.
+17. An angle that's accepted is the one that I wrote.
 
 ## Other rules
 - A slot is checked at each whole minute, including its last, and not between them. One from 20:00 to 20:15 is checked at 20:00, 20:01 and so on through 20:15.
@@ -52,6 +53,7 @@
 - A zone fits a site if its clocks, when the party opens, are at most 4 hours from the time that the longitude gives, at 15° an hour from Greenwich. They're compared the short way round a 24-hour clock. `UTC` and `Etc/UTC` fit everywhere, but other names for that time, such as `GMT`, don't.
 - The site's form refuses a zone that doesn't fit, even if only another field was changed. A file with such a zone still opens, prints and saves, with its times and verdicts worked out as usual.
 - A longitude needs its sign or its side, and a right ascension that's a single number needs `h` or `d`, so that neither is misread. A sign with a side as well is refused. A final `s` means south, unless it matches the `m` of the minutes, as in `5d23m28s`. With a space before it and no sign, that could be either, and is refused.
+- In an angle, a point straight after a unit's mark continues the number before that mark, so `5h.588` is `5.588h`. Any other number that begins with a point is refused, unless it's the angle's first. So is a number with two marks, such as `5h.588d` or `23''`, since it could be in either unit. This holds for all four kinds of angle, in forms and files.
 - In a form, a line break or a tab counts as a space.
 - The forms refuse a second object or telescope with the same name, in any case. An object can't be removed while it's in a lane.
 - The file is checked every second and at the end, even if nothing was edited. If it can't be written, or something else has changed or removed it, the screen says NOT SAVED and the file is left alone. If that's still so at the end, the plan is printed and the exit code is 1, or the signal's if one stopped the program. A file that can't be read as a plan is never overwritten.

@@ -137,33 +137,46 @@ table marked_place(mark: Char) -> Int? {
 }
 
 // Reads up to three numbers, each in sixtieths of the one before. Only the last may have a
-// fraction.
+// fraction, and only the first may begin with its point.
 fn read_sexagesimal(text: Str) -> F64? {
-  var spaced = ""
-  for char in text.chars {
-    if char is '0'..='9' | '.' {
-      spaced.push_char(char)
-    } else if char is ' ' | ':' | '\u{a0}' or marked_place(char) == spaced.words().count() - 1 {
-      spaced.push(' ')
-    } else {
-      return none
-    }
-  }
-
-  parts = spaced.words().list()
-  if parts.is_empty() or parts.size > 3 { return none }
+  numbers = try split_numbers(text)
+  if numbers.is_empty() or numbers.size > 3 { return none }
 
   var total = 0.0
-  for place, part in parts {
-    value = try part.to_float()
-    if (place > 0 and value >= 60.0) or (place < parts.size - 1 and part.contains(".")) {
-      return none
-    }
-
+  for place, number in numbers {
+    value = try number.to_float()
+    if place > 0 and (value >= 60.0 or number.starts_with(".")) { return none }
+    if place < numbers.size - 1 and number.contains(".") { return none }
     total += value / 60.0.powi(place)
   }
 
   total
+}
+
+// Each number may have one mark, which has to be the one for its place. Almanacs print the mark
+// before the point, as in 5h.588.
+fn split_numbers(text: Str) -> List<Text>? {
+  var numbers = List<Text>(), is_marked = false, previous: Char = ' '
+  for char in text.chars {
+    if char is '0'..='9' | '.' {
+      continues =
+        previous is '0'..='9' | '.' or (char == '.' and marked_place(previous) is not none)
+      if not continues {
+        numbers.push("")
+        is_marked = false
+      }
+
+      numbers[numbers.size - 1].push_char(char)
+    } else if marked_place(char) == numbers.size - 1 and not is_marked {
+      is_marked = true
+    } else if char is not ' ' | ':' | '\u{a0}' {
+      return none
+    }
+
+    previous = char
+  }
+
+  numbers
 }
 
 fn in_seconds(amount: F64) -> Int? { (amount * 3600.0).round().to_int() }

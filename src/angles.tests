@@ -153,9 +153,9 @@ test "an angle that's accepted is the one that was written, to the nearest secon
 
   marks = [["d", "m", "s"], ["°", "'", `"`], ["º", "′", "\u{2033}"]][rng.below(3)]
   degrees = write_angle(marks, edit rng)
-  expect degrees.is_read_as(Declination.read("+{degrees.text}")?.arcseconds)
+  expect degrees.is_read_as(Declination.read("{degrees.text} N")?.arcseconds)
   expect degrees.is_read_as(Latitude.read("{degrees.text} S")?.arcseconds, unit: -1000)
-  expect degrees.is_read_as(Longitude.read("{degrees.text} W")?.arcseconds, unit: -1000)
+  expect degrees.is_read_as(Longitude.read("-{degrees.text}")?.arcseconds, unit: -1000)
   if degrees.text.contains(marks[0]) {
     expect degrees.is_read_as(RightAscension.read(degrees.text)?.seconds, unit: 15_000)
   }
