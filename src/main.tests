@@ -102,6 +102,18 @@ test "a file whose zone doesn't fit still opens and saves" {
   expect Fs.files["plan.json"].contains("Etc/GMT-7")
 }
 
+test "a file with a digit in an obstacle's name still prints, opens and saves" {
+  run_as_written()
+  Fs.files["plan.json"] = hilltop_json_with("oaks 60-130 35", "building 2 60-130 35")
+  Env.arguments.push("--cards")
+  expect main() == 0 and Stdout.out.contains("NOT APPROVED: it's behind the building 2 at 18:40")
+
+  _ = Env.arguments.pop()
+  Stdin.after(1s, "+q")
+  expect main() == 0 and first_slot_minutes() == 30
+  expect Fs.files["plan.json"].contains(`"all 10, building 2 60-130 35, library 250-300 20"`)
+}
+
 fn first_slot_minutes() -> Int {
   Plan.from_json(Fs.files["plan.json"]).telescopes[0].slots[0].minutes
 }

@@ -140,6 +140,31 @@ test "an obstacle's bearings aren't taken as part of the next one's name" {
     .contains(`"oaks 60-120;" has bearings in its name.`)
 }
 
+test "a skyline with a digit or a semicolon in a name is refused, and the plan stays as it was" {
+  (name, rest) = each(
+    ("oaks ENE-SSE 35; library", "250-300 20"),
+    ("oaks east 35 library", "250-300 20"),
+    ("oaks east-southeast 35 library", "250-300 20"),
+    ("oaks ENE-SSE; library", "250-300 20"),
+    ("building 2", "60-130 35"),
+  )
+
+  var desk = Desk()
+  screen = desk.press("t\r\r\x15{name} {rest}\x13")
+  expect desk.plan() == hilltop()
+  expect screen.contains("\"{name}\" has a digit or a semicolon in its name")
+}
+
+test "a skyline whose names are only words is accepted" {
+  (typed, verdict) = each(
+    ("oaks 68-158 35, library 250-300 20", "behind the oaks at 18:40"),
+    ("building two 60-130 35", "behind the building two at 18:40"),
+    ("gym roof NW-NE 25", "✓ Approved"),
+  )
+
+  expect screen_after("jt\r\r\x15{typed}\x13").contains(verdict)
+}
+
 test "changing a skyline keeps the lane, and judges it again" {
   screen = screen_after("t\r\r, tower S-SW 60\r\r")
   expect screen.contains("18:15 ✗ Saturn") and screen.contains("behind the tower at 18:15")
