@@ -1,3 +1,4 @@
+import random
 import ./sky { Position }
 
 fn read_skyline(typed: Str) -> Skyline {
@@ -16,6 +17,27 @@ test "however an obstacle is mistyped, the skyline is refused or still has it" {
   }
 
   expect not skyline.is_cleared_by(Position { bearing: 9000, height: 3000 })
+}
+
+test "each height that's typed is an obstacle's, or else the skyline is refused" (seed: u32) {
+  var rng = random.new(seed), typed = "", heights = List<Int>()
+  for _ in 0..1 + rng.below(3) {
+    name = ["", "oaks", "gym roof", "E wing", "to the left"][rng.below(5)]
+    span = if rng.below(2) == 0 {
+      ["60-120", "NW-NE", "all"][rng.below(3)]
+    } else {
+      ["", "east", "ENE-SSE", "east-southeast", "by the gate", "NE to SE"][rng.below(6)]
+    }
+
+    height = rng.below(91)
+    unit = ["", "", "°", "deg", " degrees"][rng.below(5)]
+    gap = [", ", "; ", ";", " ", " and ", ". ", " / ", "\n"][rng.below(8)]
+    typed.add("{name} {span} {height}{unit}{gap}")
+    heights.push(height)
+  }
+
+  skyline = read_skyline("{typed}library 250-300 20") catch _ { return }
+  expect skyline.obstacles.map(obstacle => Int(obstacle.top)) == heights + [20]
 }
 
 test "an obstacle's name may have a number or a direction in it" {
