@@ -21,12 +21,13 @@
 15. No line of a pocket card is wider than 40 columns.
 16. `--pocket` changes no file.
 17. An angle that's accepted is the one that I wrote.
+18. The form never takes one obstacle's height for part of another's name.
 
 ## Other rules
 - A slot is checked at each whole minute, including its last, and not between them. One from 20:00 to 20:15 is checked at 20:00, 20:01 and so on through 20:15.
 - The Moon and the planets stay at the coordinates entered, like every other object.
 - Touching a skyline isn't clearing it, and an obstacle's edges are part of it. Refraction, which would lift a low object by up to half a degree, is ignored.
-- A telescope's form needs a skyline. A view with nothing in the way is `all 0`. The form also refuses an obstacle whose name has two bearings in a row, such as `oaks 60-120;` or `gate 3 N`, since that may be another obstacle that was mistyped. A file isn't checked for either.
+- A telescope's form needs a skyline. A view with nothing in the way is `all 0`. The form also refuses an obstacle whose name has a digit in any script, a semicolon or two bearings in a row, such as `oaks NE to SE`, since that may be another obstacle that was mistyped. It does so even if only another field was changed. A file isn't checked for any of these.
 - Two entries are the same object if they're within 6′ of declination and 30 s of right ascension, or if both are of the kind `moon`, which is only for the Earth's. Toward a pole the 30 s widens, to 24 s × 90° divided by the nearer one's distance from the pole, so that any two within 6′ in the sky are one. Their names don't matter.
 - One telescope may take up an object in the minute when another leaves it.
 - Only the skyline decides approval. Clashes, twilight, lateness and lack of variety are flagged beside it. No warning stops a change or keeps a slot off its card.

@@ -139,6 +139,16 @@ pub fn Form.read_telescope(self, other_names: [Name]) -> Telescope {
     fail Mistake { field: :skyline, message: "\"{odd.name}\" has bearings in its name." }
   }
 
+  if trees.obstacles.first_where(each => each.has_digit_or_semicolon_in_name()) is some(odd) {
+    fail Mistake {
+      field: :skyline,
+      message: """
+        "{odd.name}" has a digit or a semicolon in its name.
+        It may be two obstacles. Put a comma between them, or spell out a number.
+        """,
+    }
+  }
+
   // A skyline that was skipped by accident would approve everything above the horizon.
   if trees.obstacles.is_empty() { fail @misread(:skyline) }
   Telescope { name, volunteer: @text(:volunteer), skyline: trees, avoids: @read_avoids() }

@@ -40,7 +40,14 @@ test "each height that's typed is an obstacle's, or else the skyline is refused"
   expect skyline.obstacles.map(obstacle => Int(obstacle.top)) == heights + [20]
 }
 
-test "an obstacle's name may have a number or a direction in it" {
-  name = each("oaks", "Bob's 2 oaks", "building 7", "I-25 bridge", "E wing", "lot 3 lights", "")
+test "an obstacle's name may have a direction in it, or a number that's spelled out" {
+  name = each("oaks", "Bob's two oaks", "building seven", "E wing", "half-built café", "")
   expect read_skyline("{name} 60-120 35").obstacles.map(obstacle => obstacle.name) == [name]
+}
+
+test "a name with a digit in any script or a semicolon is refused, though a file may have it" {
+  name = each("Bob's 2 oaks", "building 7", "I-25 bridge", "lot 3 lights", "oaks ３５", "oaks;elms")
+  typed = "all 10, {name} 60-120 35"
+  expect read_skyline(typed) fails Mistake { field: :skyline, .. }
+  expect Skyline.read(typed)?.text() == typed
 }

@@ -103,6 +103,12 @@ pub fn Obstacle.has_bearings_in_name(self) -> Bool {
   any at in 1..are_bearings.size { are_bearings[at - 1] and are_bearings[at] }
 }
 
+// An obstacle that runs into the next one's name leaves its height there, or a semicolon in place
+// of the comma. Only the form asks this too.
+pub fn Obstacle.has_digit_or_semicolon_in_name(self) -> Bool {
+  @name.char_list().any(char => unicode.is_digit(char) or char == ';')
+}
+
 fn Obstacle.text(self) -> Text {
   span = if @from == 0 and @to == 360 { "all" } else { "{@from}-{@to}" }
   if @name.is_empty() { "{span} {@top}" } else { "{@name} {span} {@top}" }
