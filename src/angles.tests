@@ -68,6 +68,15 @@ test "only an angle's first number may begin with a point" {
   expect Declination.read("-.39")?.text() == `-00°23'24"`
 }
 
+test "a first number of four digits is refused, and one of three is read" {
+  expect Declination.read(each("-0045", "+0003.5", "-0005°.39")) is none
+  expect RightAscension.read("0005h") is none
+  expect Latitude.read("0045 S") is none and Longitude.read("0005 W") is none
+  expect Declination.read("-00 45")?.text() == `-00°45'00"`
+  expect Declination.read("-045")?.text() == `-45°00'00"`
+  expect Declination.read(each("-5.3912", "-005°.3912"))?.text() == `-05°23'28"`
+}
+
 // Each way to write 33 52 08, and whether a side that follows it can only be a side.
 fn spelling() -> (Text, Bool) {
   (degrees, minutes, seconds) =

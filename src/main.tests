@@ -57,6 +57,12 @@ test "--cards says so if there's no plan" {
   expect main() == 1 and Log.lines.any(line => line.contains("no such file"))
 }
 
+test "--cards can't read a declination whose degrees and minutes are run together" {
+  Fs.files["plan.json"] = hilltop_json_with("-5 23 28", "-0045")
+  Env.arguments.push("--cards")
+  expect main() == 1 and Log.lines.any(line => line.contains("can't read the plan"))
+}
+
 test "--pocket prints only the pocket cards, needs no terminal and changes no file" {
   plan = short_night([each("Saturn, Andromeda", "@Saturn, Andromeda"), "Orion Nebula, Pleiades"])
   Terminal.attached = false

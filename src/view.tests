@@ -194,6 +194,15 @@ test "an object's mistakes are pointed out" {
   expect screen_after("anM1\rneb\r25 00\x13").contains(`Right ascension can't be "25 00".`)
 }
 
+test "the forms refuse degrees and minutes that are run together" {
+  (to_field, typed) =
+    each(("ae\r\r\r", "-0045"), ("ae\r\r\r", "+0003.5"), ("ae\r\r", "0005h"), ("s\r\r", "0005 W"))
+
+  var desk = Desk()
+  expect desk.press("{to_field}\x15{typed}\x13").contains("can't be \"{typed}\".")
+  expect desk.plan() == hilltop()
+}
+
 test "changing an object changes it in every lane" {
   screen = screen_after("ae\x15Sirius\r\r\x156 45 09\r\x15-16 43\x13\x1b")
   expect screen.contains("18:15 ✗ Sirius") and screen.count("✗ Sirius") == 2
