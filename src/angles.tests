@@ -170,6 +170,14 @@ test "an angle that's accepted is the one that was written, to the nearest secon
   }
 }
 
+test "an angle whose numbers are run together is never taken for a count of degrees or hours" {
+  (whole, minutes) = (each(0..3).zero_pad(each(2, 3)), each(0..60).zero_pad(2))
+  digits = "{whole}{minutes}{each("", ".5", "00", "30.5")}"
+  expect Declination.read("{each("", "+", "-")}{digits}") is none
+  expect Latitude.read("{digits} N") is none and Longitude.read("{digits} W") is none
+  expect RightAscension.read("{digits}h") is none and RightAscension.read("{digits}d") is none
+}
+
 test "each angle reads back as it's printed" (
   latitude: Latitude,
   longitude: Longitude,
