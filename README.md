@@ -58,7 +58,7 @@ A pocket card is for taping to the tube or reading on a phone. It gives each slo
 
 A skyline is a list of obstacles, as in `all 10, oaks 60-120 35, gym roof NW-NE 25`. Each has an optional name, the bearings that it covers going clockwise from true north, and its height in whole degrees. A bearing is in whole degrees too, or is one of the eight compass points, so write `68` for `ENE`. The form refuses a name that has a digit or a semicolon, since that may be two obstacles run together, so write `building two`. A file with such a name still opens, prints and saves.
 
-An object's coordinates are for J2000, as in `5 35 17` and `-5 23 28`. A unit may come before the decimal point, as in `5h.588`.
+An object's coordinates are for J2000, as in `5 35 17` and `-5 23 28`. A unit may come before the decimal point, as in `5h.588`. The first number of any angle has at most three digits before its point, in a form or a file, so write a catalog's `-0045` as `-00 45`.
 
 A telescope's optional **Avoids** field lists kinds of object, as in `galaxy, comet`. It only stops `P` from moving those to it.
 

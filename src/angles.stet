@@ -142,6 +142,9 @@ fn read_sexagesimal(text: Str) -> F64? {
   numbers = try split_numbers(text)
   if numbers.is_empty() or numbers.size > 3 { return none }
 
+  // More digits are most likely degrees and minutes run together, as in -0045.
+  if numbers[0].cut('.').0.size > 3 { return none }
+
   var total = 0.0
   for place, number in numbers {
     value = try number.to_float()
