@@ -513,3 +513,50 @@ test "a search's key means nothing in a form" with scenarios {
     expect screen(app).contains("DoboO") and not app.terminal_output().contains("Searching")
   })
 }
+
+// Returns what was written on the shell's screen, while the program's own was out of the way.
+fn shell_screen(app: HostProcess) -> Text {
+  app.terminal_output()
+    .split_text("\x1b[?1049l")
+    .list()[1..]
+    .map(after => copy after.cut_text("\x1b[?1049h").0)
+    .join("")
+}
+
+const edits = ["+", ",", "jJ", "L", "x", "b", "p", "u", "r", "o", "a\r", "t Two\x13", "s Two\x13"]
+const ways_to_look = ["", "c", "?", "a", "t Three", "ae Three", "n"]
+
+// A simulated program is resumed at once, so this looks before the timer could save anything more.
+test "at Ctrl-Z, the plan is in its file, or the shell's screen says that it isn't, and where it is" (
+  choices: [u8; 3],
+  look: u8,
+) with scenarios {
+  on_a_machine(() => {
+    keys = "." + choices.map(choice => copy edits[choice % edits.size]).join("")
+    write_file("plan.json", hilltop().to_json())
+    unhurried = open_plan()
+    unhurried.type_text("{keys}q")
+    expect unhurried.wait_for_exit(10s) == 0
+    wanted = read_file("plan.json")
+
+    write_file("plan.json", hilltop().to_json())
+    app = open_plan()
+    trouble: Step? = each(none, some(Step.overwrite_plan), some(Step.fill_disk))
+    if trouble is some(:overwrite_plan) { write_file("plan.json", not_ours) }
+    if trouble is some(:fill_disk) { main_host().edit_disk(disk => disk.free_bytes = 0) }
+    app.type_text("{keys}{ways_to_look[look % ways_to_look.size]}\x1a")
+    wait(50ms)
+    expect app.terminal_output().contains("\x1b[?1049l") and app.exit_code() is none
+
+    told = shell_screen(app)
+    if trouble is some(:overwrite_plan) {
+      [name] = rescue_copies() else panic("there isn't one copy")
+      expect read_file("{rescue_folder}/{name}") == wanted and read_file("plan.json") == not_ours
+      expect told.contains("NOT SAVED") and told.contains("~/star-party-rescue/{name}")
+    } else if trouble is none {
+      expect read_file("plan.json") == wanted and told.is_empty() and rescue_copies().is_empty()
+    } else if read_file("plan.json") != wanted {
+      expect told.contains("NOT SAVED") and told.contains("There's no rescue copy")
+    }
+  })
+}
