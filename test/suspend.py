@@ -116,3 +116,10 @@ with open_sample() as terminal:
     terminal.type(b"fg\n", b"Dob Two")
     terminal.suspend_after(b" More\x13")
     assert b"Dob Two More" in pocket()
+
+# Once the terminal is given back, Ctrl-Z stops the program wherever it is, so the save comes first.
+lengthened = after_quitting(b"+")
+for keys in [b"+q", b"+\x03"]:
+    with open_sample() as terminal:
+        terminal.type(keys, LEAVE_SCREEN)
+        assert read("plan.json") == lengthened
