@@ -22,6 +22,7 @@
 16. `--pocket` changes no file.
 17. An angle that's accepted is the one that I wrote.
 18. The form never takes one obstacle's height for part of another's name.
+19. While the program is suspended by Ctrl-Z, my changes are in my file, or I've been told that they aren't.
 
 ## Other rules
 - A slot is checked at each whole minute, including its last, and not between them. One from 20:00 to 20:15 is checked at 20:00, 20:01 and so on through 20:15.
@@ -58,6 +59,7 @@
 - In a form, a line break or a tab counts as a space.
 - The forms refuse a second object or telescope with the same name, in any case. An object can't be removed while it's in a lane.
 - The file is checked every second and at the end, even if nothing was edited. If it can't be written, or something else has changed or removed it, the screen says NOT SAVED and the file is left alone. If that's still so at the end, the plan is printed and the exit code is 1, or the signal's if one stopped the program. A file that can't be read as a plan is never overwritten.
+- Ctrl-Z saves first, on any screen. If the plan isn't in its file then, NOT SAVED and the word on the rescue copy are printed on standard error before the shell's prompt, and the program is still suspended. A form that hasn't been handed in isn't a change, and is there again after `fg`.
 - A run keeps a rescue copy only once it has changed the plan, which includes entering a new plan's site and a change that was undone. The copy is written as promptly as a save. `--cards` and `--pocket` never write one.
 - The rescue folder is made when it's first needed, for its owner alone. A missing home folder is never made.
 - A copy's name is that of the plan's file without its ending, then a dash, eight random hex digits and `.json`. The first part is cut short only if the whole would pass 255 bytes.

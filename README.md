@@ -29,6 +29,8 @@ Name a file that doesn't exist to start a new plan. Changes are saved as you mak
 
 While the screen says NOT SAVED, your changes go to a rescue copy in `star-party-rescue` in your home folder, and the screen says where. It's an ordinary plan file, which you can open or move into place. It's removed if your own file is saved again. If the screen says that the copy couldn't be written either, quit with `q`, which prints the plan for you to keep. Closing the terminal would then lose it.
 
+Ctrl-Z saves the plan before it gives you the shell, so you can print the cards from there, and `fg` brings it back. If that save fails, NOT SAVED is printed above the shell's prompt.
+
 | Keys | What they do |
 |-|-|
 | arrows, or `h` `j` `k` `l` | Select a slot |
@@ -111,5 +113,5 @@ Saving, whose timing is only tested:
 - The screen, its keys, and the words on the cards. Edits are compared with the same edits on plain lists. Nothing checks the colors.
 - How good an order is. On short lanes it's compared with trying every order, counting only that lane's faults. On a long one the search may miss the best.
 - How good `P`'s arrangement is, including that it's no worse than `O`'s and the same each time. Small nights are compared with a slow model that tries every arrangement. Its speed, the counts that it shows and the selection following its slot are only tested too.
-- Saving and the rescue copy, including a closed terminal, kills, power cuts, a full disk, another program's changes and two copies that have one file open.
+- Saving and the rescue copy, including a closed terminal, Ctrl-Z, kills, power cuts, a full disk, another program's changes and two copies that have one file open.
 - That earlier files can still be read. A test reads one, and `stet check` compares the saved types with the layout in saved/.

@@ -6,6 +6,7 @@ import file_details
 import io
 import screen_io { ScreenIo }
 import system
+import tasks
 import terminal
 import extra/term_ui as ui
 import ./app { App, SaveProblem }
@@ -81,12 +82,24 @@ fn autosave(edit state: State) {
   current = (state.app.planner else return).plan()
   var is_due =
     ui.every("save", if state.file.holds(current) { check_interval } else { save_interval })
+  var is_suspending = false
   ui.intercept_keys(event => {
     if view.may_be_slow(event) { is_due = true }
+    if event is :key(:char('z'), :ctrl) { is_suspending = true }
     false
   })
 
-  if is_due { state.save() }
+  if is_due or is_suspending { state.save() }
+
+  // `ui.run` suspends the program before it draws again. These lines appear as the screen is left.
+  if is_suspending and state.app.save_problem is some(problem) {
+    Log.line("lineup: NOT SAVED: {problem.error}")
+    log_rescue(problem)
+  }
+}
+
+fn log_rescue(problem: SaveProblem) {
+  if problem.rescue is some(outcome) { Log.line("lineup: {system.unquoted_line("{outcome}")}") }
 }
 
 // No frame is drawn until a key has been dealt with, so this writes over the last row itself.
@@ -102,10 +115,19 @@ fn run_on_screen(edit state: State) -> ui.Ending {
   // With the mouse off, coordinates and cards can be selected and copied as usual.
   options = ui.Options { uses_mouse: false }
   (ending, received) = terminal.full_screen(time_to_stop, screen => with ScreenIo = screen.io() {
-    ui.run(edit state, options, (edit draft, edit provider) => with ui.View = edit provider {
-      autosave(edit draft)  // This comes first, to save before a slow key is acted on.
-      view.show(edit draft.app, () => say_searching())
-    })
+    ended = ui.run(
+      edit state,
+      options,
+      (edit draft, edit provider) => with ui.View = edit provider {
+        autosave(edit draft)  // This comes first, to save before a slow key is acted on.
+        view.show(edit draft.app, () => say_searching())
+      },
+    )
+
+    // Once the terminal is put back, Ctrl-Z stops the program at once. After a signal nothing can
+    // be saved from here, so that's left to the caller.
+    if not tasks.is_canceled() { state.save() }
+    ended
   })
 
   // If a signal stopped the program, it exits by that signal once main has returned.
@@ -124,7 +146,7 @@ fn edit_plan(path: Path) -> u8 {
   if state.app.planner is some(planner) and state.app.save_problem is some(problem) {
     Console.print(planner.plan().to_json())
     Log.line("lineup: can't save the plan, so it's printed above: {problem.error}")
-    if problem.rescue is some(outcome) { Log.line("lineup: {system.unquoted_line("{outcome}")}") }
+    log_rescue(problem)
     return 1
   }
 

@@ -514,20 +514,11 @@ test "a search's key means nothing in a form" with scenarios {
   })
 }
 
-// Returns what was written on the shell's screen, while the program's own was out of the way.
-fn shell_screen(app: HostProcess) -> Text {
-  app.terminal_output()
-    .split_text("\x1b[?1049l")
-    .list()[1..]
-    .map(after => copy after.cut_text("\x1b[?1049h").0)
-    .join("")
-}
-
 const edits = ["+", ",", "jJ", "L", "x", "b", "p", "u", "r", "o", "a\r", "t Two\x13", "s Two\x13"]
 const ways_to_look = ["", "c", "?", "a", "t Three", "ae Three", "n"]
 
 // A simulated program is resumed at once, so this looks before the timer could save anything more.
-test "at Ctrl-Z, the plan is in its file, or the shell's screen says that it isn't, and where it is" (
+test "at Ctrl-Z, the plan is in its file, or I'm told that it isn't, and where it is" (
   choices: [u8; 3],
   look: u8,
 ) with scenarios {
@@ -548,7 +539,8 @@ test "at Ctrl-Z, the plan is in its file, or the shell's screen says that it isn
     wait(50ms)
     expect app.terminal_output().contains("\x1b[?1049l") and app.exit_code() is none
 
-    told = shell_screen(app)
+    // test/suspend.py checks that this reaches the shell's screen, which isn't simulated.
+    told = app.stderr()
     if trouble is some(:overwrite_plan) {
       [name] = rescue_copies() else panic("there isn't one copy")
       expect read_file("{rescue_folder}/{name}") == wanted and read_file("plan.json") == not_ours
