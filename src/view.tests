@@ -546,6 +546,35 @@ fn Desk.with_plan(take plan: Plan) -> Desk {
 
 fn Desk.plan(self) -> Plan { copy (@app.planner else panic("there's no plan")).plan() }
 
+// The Dob's and the refractor's Orion Nebula clash, and the Dob has two clusters in a row.
+fn night_with_a_clash(refractor: Str = "Almach:45, Orion Nebula:30") -> Plan {
+  var plan = short_night([
+    "Pleiades:30, M37:30, Orion Nebula:30",
+    "Andromeda:30, Orion Nebula:15",
+    refractor,
+  ])
+
+  plan.set_site(Site { ..hilltop().site, opens: ClockTime { hour: 19, minute: 15 } })
+  plan
+}
+
+test "o doesn't make another lane's slot clash in order to gain variety" {
+  var desk = Desk.with_plan(night_with_a_clash())
+  expect desk.press("").contains("7/7 approved 2 clashing")
+  expect desk.press("o").contains("No better order was found.")
+  expect desk.plan() == night_with_a_clash()
+}
+
+test "o on the lane that can end a clash does, and so does O" {
+  var desk = Desk.with_plan(night_with_a_clash())
+  keys = each("llo", "O")
+  screen = desk.press(keys)
+  expect screen.contains("7/7 approved") and not screen.contains("clashing")
+  if keys == "llo" {
+    expect desk.plan() == night_with_a_clash("Orion Nebula:30, Almach:45")
+  }
+}
+
 test "P trades objects between telescopes and says so, as one step that the selection follows" {
   var desk = Desk.with_plan(short_night())
   first = desk.press("")
