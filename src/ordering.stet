@@ -1,6 +1,7 @@
 // Searches for the order of a lane that has the fewest faults, by simulated annealing. It only
 // proposes an order. Whether that's approved is for the schedule to say, as with any other.
 import random
+import ./arrangement
 import ./bookings { Booking }
 import ./objects { Kind }
 import ./pins { pins_hold }
@@ -50,6 +51,9 @@ pub fn order_lanes(edit plan: Plan, lanes: [Size]) -> List<List<Size>> {
   claim have_same_slots(plan.telescopes, old plan.telescopes)
   claim differ_only_in_slots(plan, old plan)
   claim pins_hold(plan.telescopes, old plan.telescopes)
+
+  // **Never worse,** over the whole night, taking the most serious kind of fault first.
+  claim arrangement.faults(Schedule.of(plan)) <= arrangement.faults(Schedule.of(old plan))
 
   var before = copy plan.telescopes, orders = List<List<Size>>()
   for lane in lanes {

@@ -1,14 +1,16 @@
 import ./plan { Place, Plan, Slot, Telescope }
-import ./samples { hilltop, hilltop_json_with }
+import ./samples { hilltop, hilltop_json_with, short_night }
 import ./site { ClockTime, Site }
 import ./skyline { Skyline }
 
-// Counts a lane's faults from its schedule, the most serious first.
+// Counts a lane's faults from its schedule, the most serious first. The clashing slots are the
+// whole night's.
 fn faults_in(sample: Plan, lane: Size) -> List<Int> {
-  verdicts = Schedule.of(sample).verdicts[lane]
+  night = Schedule.of(sample).verdicts
+  verdicts = night[lane]
   [
     verdicts.count(each => each.hidden_at is not none),
-    verdicts.count(each => not each.clashing_lanes.is_empty()),
+    night.flat_map(all => all).count(each => not each.clashing_lanes.is_empty()),
     verdicts.count(each => each.is_too_bright or each.runs_late),
     verdicts.count(each => each.repeats_kind),
   ]
@@ -49,11 +51,11 @@ fn with_lane(skyline: Str, picks: [(Int, Int)]) -> Plan {
 }
 
 test "what's setting goes early, what's rising goes late, and the kinds alternate" {
-  expect faults_in(hilltop(), 0) == [2, 1, 0, 1]
+  expect faults_in(hilltop(), 0) == [2, 2, 0, 1]
 
   // Once the Orion Nebula clears the oaks, it can't avoid the refractor's turn at it.
-  expect fewest_faults(hilltop(), 0, 0) == [0, 1, 0, 0]
-  expect faults_in(ordered(hilltop(), 0), 0) == [0, 1, 0, 0]
+  expect fewest_faults(hilltop(), 0, 0) == [0, 2, 0, 0]
+  expect faults_in(ordered(hilltop(), 0), 0) == [0, 2, 0, 0]
 }
 
 test "a lane with no faults is left alone" { expect ordered(hilltop(), 2) == hilltop() }
@@ -110,12 +112,49 @@ test "the order follows the priorities of NOTES.md, down to the fewest moves" {
   expect cost_of(best_order(Schedule.of(sample), 3), sample, 3) == fewest
 }
 
+// Three telescopes share a few objects, so a slot often clashes with several others.
+fn crowded_night(edit rng: random.Rng) -> Plan {
+  names = ["Orion Nebula", "Pleiades", "M37", "Andromeda", "-"]
+  lanes = List.filled_by(3, _ => {
+    List
+      .filled_by(2 + rng.below(3), _ => {
+        pin = if rng.below(10) == 0 { "@" } else { "" }
+        "{pin}{names[rng.below(names.size)]}:{10 + 5 * rng.below(6)}"
+      })
+      .join(",")
+  })
+
+  var sample = short_night(lanes.map(lane => lane[..]))
+  sample.set_site(Site { ..sample.site, closes: ClockTime { hour: 20, minute: rng.below(60) } })
+  sample
+}
+
+test "the clashes that count are the whole night's clashing slots" (seed: u32) {
+  var rng = random.new(seed)
+  (sample, lane) = (crowded_night(edit rng), rng.below(3))
+  allowed = orders_keeping_pins(sample, lane)
+  expect cost_of(best_order(Schedule.of(sample), lane), sample, lane)
+    == allowed.map(order => cost_of(order, sample, lane)).sorted()[0]
+}
+
+test "ordering any lanes never leaves the night worse, by its most serious fault first" (
+  seed: u32,
+) {
+  var rng = random.new(seed), sample = crowded_night(edit rng)
+  before = arrangement.as_it_is(Schedule.of(sample))
+  lanes: List<Size> = if rng.below(2) == 0 { [rng.below(3)] } else { [0, 1, 2] }
+  _ = order_lanes(edit sample, lanes)
+  expect arrangement.as_it_is(Schedule.of(sample)) <= before
+}
+
 test "a long lane that's the wrong way round is put right" {
   // Albireo and M15 set early, so they start at the end. The Orion Nebula rises late.
   indexes = [8, 8, 3, 11, 11, 10, 10, 9, 9, 7, 6, 5, 2, 2, 0, 0, 4, 4, 1, 1]
   sample = with_lane("all 10, oaks 60-130 30", indexes.map(index => (index, 7)))
   expect faults_in(sample, 3)[0] >= 6
-  expect faults_in(ordered(sample, 3), 3) == [0, 0, 0, 0]
+
+  // The Dob and the SCT both show Andromeda, whatever this lane does.
+  expect faults_in(ordered(sample, 3), 3) == [0, 2, 0, 0]
 }
 
 fn pinned_starts(sample: Plan, lane: Size) -> List<(Int, Slot)> {
@@ -128,6 +167,14 @@ fn pinned_starts(sample: Plan, lane: Size) -> List<(Int, Slot)> {
   found
 }
 
+fn orders_keeping_pins(sample: Plan, lane: Size) -> List<List<Size>> {
+  orders(sample.telescopes[lane].slots.size).filter(order => {
+    var changed = copy sample
+    changed.reorder(lane, order)
+    pinned_starts(changed, lane) == pinned_starts(sample, lane)
+  })
+}
+
 test "a short lane gets the best of the orders that keep its pins' starts" (seed: u32) {
   var rng = random.new(seed)
   var sample = with_lane(
@@ -136,12 +183,7 @@ test "a short lane gets the best of the orders that keep its pins' starts" (seed
   )
   for _ in 0..1 + rng.below(2) { sample.toggle_pin(Place { lane: 3, row: rng.below(5) }) }
 
-  allowed = orders(5).filter(order => {
-    var changed = copy sample
-    changed.reorder(3, order)
-    pinned_starts(changed, 3) == pinned_starts(sample, 3)
-  })
-
+  allowed = orders_keeping_pins(sample, 3)
   found = best_order(Schedule.of(sample), 3)
   expect allowed.has(found)
   expect cost_of(found, sample, 3) == allowed.map(order => cost_of(order, sample, 3)).sorted()[0]

@@ -192,6 +192,7 @@ pub fn Planner.order_lanes(edit self, lanes: [Size]) {
   claim have_same_slots(@schedule.plan.telescopes, old @schedule.plan.telescopes)
   claim differ_only_in_slots(@schedule.plan, old @schedule.plan)
   claim pins_hold(@schedule.plan.telescopes, old @schedule.plan.telescopes)
+  claim faults(Schedule.of(@schedule.plan)) <= faults(Schedule.of(old @schedule.plan))
 
   var changed = copy @plan()
   _ = ordering.order_lanes(edit changed, lanes)
