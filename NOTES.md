@@ -23,6 +23,7 @@
 17. An angle that's accepted is the one that I wrote.
 18. The form never takes one obstacle's height for part of another's name.
 19. While the program is suspended by Ctrl-Z, my changes are in my file, or I've been told that they aren't.
+20. `o` and `O` never leave the night with more hidden slots, nor with as many hidden and more clashing.
 
 ## Other rules
 - A slot is checked at each whole minute, including its last, and not between them. One from 20:00 to 20:15 is checked at 20:00, 20:01 and so on through 20:15.
@@ -34,7 +35,7 @@
 - Only the skyline decides approval. Clashes, twilight, lateness and lack of variety are flagged beside it. No warning stops a change or keeps a slot off its card.
 - The sky is too bright for the Moon until the Sun has set, for a planet until it's 3° down, for a star, a double or `other` until it's 6° down, and for the rest until it's 12° down.
 - Variety means that an object isn't of the same kind as the last one in its lane, even across a break.
-- Ordering keeps each slot in its lane, and moves breaks like any other slot. It prefers the fewest hidden objects, then the fewest clashes, then the fewest slots that are too bright or late, then the fewest repeated kinds, and then the fewest moves. A move is a change of row. A pinned slot keeps its start, even if it's hidden there, and others may pass from one side of it to the other.
+- Ordering keeps each slot in its lane, and moves breaks like any other slot. It prefers the fewest hidden objects, then the fewest clashing slots in the whole night, as the board counts them, then the fewest slots that are too bright or late, then the fewest repeated kinds, and then the fewest moves. `O` orders one lane after another, from the left. A move is a change of row. A pinned slot keeps its start, even if it's hidden there, and others may pass from one side of it to the other.
 - Pinning is an edit like any other. A break may be pinned, and a new slot never is. Edits by hand may shift or move a pinned slot, which stays pinned. Cards don't show pins.
 - What a telescope avoids only limits `P`. Such an object may stay where it is, or be put there by hand, with no warning. The form takes kinds in any case, or their first letters as an object's form does. A file has their full names in lower case. An unknown kind is refused in both.
 - `P` has five limits:

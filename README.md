@@ -93,7 +93,8 @@ Edits and searches:
 - Moving a slot, `o`, `O` and `P` never lose, repeat or resize a slot, and never change the site, an object or a skyline.
 - Changing a telescope keeps its slots, and an object's slots follow it to a new name.
 - A pinned slot has the same telescope and start after any search, and `P` keeps the five limits in NOTES.md. These two rules, and that `P` loses no slot, hold because each search's answer is checked as it runs.
-- `P` either changes nothing, or leaves the night with fewer faults, taking the most serious first. There's no such proof for `o` or `O`.
+- `P` either changes nothing, or leaves the night with fewer faults, taking the most serious first.
+- `o` and `O` never leave the night worse by that same measure, so never with more hidden slots, nor with as many hidden and more clashing. This is checked on every search. That the board's count of clashing slots is the same one is only tested.
 - Undo brings back the plan as it was a step earlier, and redo reverses that. That each edit is one step is only tested.
 
 Saving, whose timing is only tested:
@@ -104,14 +105,14 @@ Saving, whose timing is only tested:
 
 ## What's checked as it runs
 - A file is refused if it has an unknown field, a value that's out of range, two objects with one name, or a slot whose object isn't listed. The program's own edits are proved never to make those last two.
-- Each search's answer is checked for its pins, and `P`'s also for its other limits and for having each slot once. One that failed would panic, and leave the plan as it was. That the searches pass is only tested.
+- Each search's answer is checked for its pins. That of `o` or `O` is also checked for leaving the night no worse, and `P`'s for its other limits and for having each slot once. One that failed would panic, and leave the plan as it was. That the searches pass is only tested.
 - An edit panics if it's given a lane, a row or an object that isn't there, or another object's name. The screen then says so, and the plan stays as it was before that key.
 
 ## What's only tested
 - The positions themselves, and local times. They match worked examples from Meeus's *Astronomical Algorithms*, and the cards' times, directions and warnings match a separate calculation at three sites. Pocket cards are compared with the full ones.
 - Reading coordinates and skylines, and the forms.
 - The screen, its keys, and the words on the cards. Edits are compared with the same edits on plain lists. Nothing checks the colors.
-- How good an order is. On short lanes it's compared with trying every order, counting only that lane's faults. On a long one the search may miss the best.
+- How good an order is. On short lanes it's compared with trying every order. On a long one the search may miss the best.
 - How good `P`'s arrangement is, including that it's no worse than `O`'s and the same each time. Small nights are compared with a slow model that tries every arrangement. Its speed, the counts that it shows and the selection following its slot are only tested too.
 - Saving and the rescue copy, including a closed terminal, Ctrl-Z, kills, power cuts, a full disk, another program's changes and two copies that have one file open.
 - That earlier files can still be read. A test reads one, and `stet check` compares the saved types with the layout in saved/.

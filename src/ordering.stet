@@ -7,11 +7,11 @@ import ./objects { Kind }
 import ./pins { pins_hold }
 import ./plan { Plan, Slot, differ_only_in_slots, have_same_slots }
 import ./prospects { Prospect }
-import ./schedule { Schedule, clashing_lanes, repeats }
+import ./schedule { Schedule, repeats }
 import ./stretches { Spot, Trader }
 
 // Each field counts slots. One order is better than another by the first field in which they
-// differ.
+// differ. The clashing slots include those in other lanes that clash only with this one.
 data Faults {
   hidden: Int = 0,
   clashing: Int = 0,
@@ -22,9 +22,10 @@ data Faults {
 
 Faults is Ordered
 
-// Guides the search, which needs one number so that it can sometimes take a step for the worse.
+// Guides the search, which needs one number so that it can sometimes take a step for the worse. A
+// clash usually counts twice, once for each of its slots.
 fn Faults.weight(self) -> F64 {
-  F64(120 * @hidden + 60 * @clashing + 40 * @bright_or_late + 20 * @repeating + @moved)
+  F64(120 * @hidden + 30 * @clashing + 40 * @bright_or_late + 20 * @repeating + @moved)
 }
 
 const first_temperature = 60.0
@@ -36,13 +37,22 @@ const seed = 1
 // A long lane gets fewer tries, since each takes longer and the screen waits for them all.
 const most_slots_judged = 4_000_000
 
+// A slot in another lane. If it clashes with a third lane, no order of this one can mend that.
+data Rival { booking: Booking, clashes_anyway: Bool }
+
+// What comes of starting one slot at one time: its own faults, and which rivals it makes clash.
+data Placing { faults: Faults, spoiled: List<Size> }
+
 type Search {
   schedule: read Schedule,
   lane: Size,
   kinds: List<Kind?>,
   prospects: List<Prospect>,
-  // A slot's own faults depend only on its row and when it starts, so each is worked out once.
-  known: Map<(Size, Int), Faults> = Map(),
+  rivals: List<Rival>,
+  // For each row, the rivals that show its object.
+  twins: List<List<Size>>,
+  // Each is worked out once, by the slot's row and its start.
+  known: Map<(Size, Int), Placing> = Map(),
 }
 
 // Puts these lanes in their best order, one after another, and returns the order that each was
@@ -55,14 +65,17 @@ pub fn order_lanes(edit plan: Plan, lanes: [Size]) -> List<List<Size>> {
   // **Never worse,** over the whole night, taking the most serious kind of fault first.
   claim arrangement.faults(Schedule.of(plan)) <= arrangement.faults(Schedule.of(old plan))
 
-  var before = copy plan.telescopes, orders = List<List<Size>>()
+  var before = copy plan.telescopes, orders = List<List<Size>>(), now = Schedule.of(copy plan)
+  first_score = arrangement.as_it_is(now)
   for lane in lanes {
-    order = best_order(Schedule.of(copy plan), lane)
+    order = best_order(now, lane)
     plan.reorder(lane, order)
     orders.push(order)
+    now = Schedule.of(copy plan)
   }
 
   if not pins.are_held(plan.telescopes, before) { panic("an order keeps each pin's start") }
+  if arrangement.as_it_is(now) > first_score { panic("an order leaves the night no worse") }
   orders
 }
 
@@ -72,7 +85,7 @@ pub fn best_order(schedule: Schedule, lane: Size) -> List<Size> {
   var order: List<Size> = List.filled_by(count, row => row)
   if count < 2 { return order }
 
-  booked = schedule.bookings[lane]
+  (booked, rivals) = (schedule.bookings[lane], rivals_of(schedule, lane))
   var search = Search {
     schedule,
     lane,
@@ -83,6 +96,8 @@ pub fn best_order(schedule: Schedule, lane: Size) -> List<Size> {
       schedule.night,
       booked[count - 1].end,
     ),
+    twins: booked.map(each => twins_of(each, rivals)),
+    rivals,
   }
 
   var rng = random.new(seed), faults = search.faults_of(order)
@@ -106,6 +121,32 @@ pub fn best_order(schedule: Schedule, lane: Size) -> List<Size> {
   }
 
   best
+}
+
+// Those that clash anyway come last, since a slot only needs to find one of them.
+fn rivals_of(schedule: Schedule, lane: Size) -> List<Rival> {
+  var rivals = List<Rival>()
+  for other, booked in schedule.bookings {
+    if other == lane { continue }
+
+    for row, booking in booked {
+      clashes_anyway = schedule.verdicts[other][row].clashing_lanes.any(third => third != lane)
+      rivals.push(Rival { booking, clashes_anyway })
+    }
+  }
+
+  rivals.sort_by(rival => rival.clashes_anyway)
+  rivals
+}
+
+fn twins_of(booking: Booking, rivals: [Rival]) -> List<Size> {
+  object = booking.object else return []
+  var twins = List<Size>()
+  for index, rival in rivals {
+    if rival.booking.object is some(theirs) and object.is_same_as(theirs) { twins.push(index) }
+  }
+
+  twins
 }
 
 // Swaps two slots, or carries one to another row.
@@ -135,11 +176,18 @@ fn neighbor_around_pins(order: [Size], slots: [Slot], edit rng: random.Rng) -> L
 
 fn Search.faults_of(edit self, order: [Size]) -> Faults {
   var total = Faults {}, start = 0, last_kind: Kind? = none
+  var is_spoiled = List.filled(@rivals.size, false)
   for position, row in order {
-    own = @own_faults(row, start)
-    total.hidden += own.hidden
-    total.clashing += own.clashing
-    total.bright_or_late += own.bright_or_late
+    own = @placing(row, start)
+    total.hidden += own.faults.hidden
+    total.clashing += own.faults.clashing
+    total.bright_or_late += own.faults.bright_or_late
+
+    // A rival counts once, however many slots it clashes with.
+    for rival in own.spoiled {
+      total.clashing += Int(not replace(edit is_spoiled[rival], true))
+    }
+
     if repeats(last_kind, @kinds[row]) { total.repeating += 1 }
     if position != row { total.moved += 1 }
 
@@ -150,19 +198,27 @@ fn Search.faults_of(edit self, order: [Size]) -> Faults {
   total
 }
 
-fn Search.own_faults(edit self, row: Size, start: Int) -> Faults {
-  if @known.get((row, start)) is some(faults) { return faults }
+fn Search.placing(edit self, row: Size, start: Int) -> edit Placing {
+  @known.get_or_insert_by((row, start), () => {
+    end = start + @schedule.plan.telescopes[@lane].slots[row].minutes
+    booking = Booking { ..@schedule.bookings[@lane][row], start, end }
+    var clashes = false, spoiled = List<Size>()
+    for twin in @twins[row] {
+      if not booking.clashes_with(@rivals[twin].booking) { continue }
 
-  end = start + @schedule.plan.telescopes[@lane].slots[row].minutes
-  booking = Booking { ..@schedule.bookings[@lane][row], start, end }
-  faults = Faults {
-    hidden: Int(@prospects[row].hidden[0].meets(start, end)),
-    clashing: Int(not clashing_lanes(booking, @schedule.bookings, @lane).is_empty()),
-    bright_or_late: Int(
-      @prospects[row].too_bright.meets(start, end) or end > @schedule.night.length
-    ),
-  }
+      clashes = true
+      if @rivals[twin].clashes_anyway { break }
+      spoiled.push(twin)
+    }
 
-  @known[(row, start)] = faults
-  faults
+    faults = Faults {
+      hidden: Int(@prospects[row].hidden[0].meets(start, end)),
+      clashing: Int(clashes),
+      bright_or_late: Int(
+        @prospects[row].too_bright.meets(start, end) or end > @schedule.night.length
+      ),
+    }
+
+    Placing { faults, spoiled }
+  })
 }

@@ -183,7 +183,7 @@ pub fn judge(
   }
 }
 
-pub fn clashing_lanes(booking: Booking, lanes: [List<Booking>], lane: Size) -> List<Size> {
+fn clashing_lanes(booking: Booking, lanes: [List<Booking>], lane: Size) -> List<Size> {
   claim are_clashing_lanes(result, booking, lanes, lane)
 
   var found = List<Size>()
