@@ -1,7 +1,7 @@
 # Notes
 
 ## Open questions
-- Should a pocket card's warnings be shorter? Its ticket gives a slot one line, and doesn't mention them. Rules 6 and 8 cover every card, so for now they're printed in full, on lines of their own.
+None.
 
 ## Rules that must always hold
 1. An object is approved only if it clears that telescope's skyline at every minute of its slot.

@@ -1,5 +1,7 @@
 # Reviews
 
+The four bugs below have been fixed, and an angle that begins with four digits is now refused. The owner has settled the other questions: that behavior stays as it is.
+
 ## 9 January 2027, of 6d88d8f
 Two bugs were found. Neither gives a wrong approval or hides a warning.
 
