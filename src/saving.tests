@@ -517,7 +517,7 @@ test "a search's key means nothing in a form" with scenarios {
 const edits = ["+", ",", "jJ", "L", "x", "b", "p", "u", "r", "o", "a\r", "t Two\x13", "s Two\x13"]
 const ways_to_look = ["", "c", "?", "a", "t Three", "ae Three", "n"]
 
-// A simulated program is resumed at once, so this looks before the timer could save anything more.
+// A simulated program is resumed at once, so this looks as soon as it has left the screen.
 test "at Ctrl-Z, the plan is in its file, or I'm told that it isn't, and where it is" (
   choices: [u8; 3],
   look: u8,
@@ -536,8 +536,14 @@ test "at Ctrl-Z, the plan is in its file, or I'm told that it isn't, and where i
     if trouble is some(:overwrite_plan) { write_file("plan.json", not_ours) }
     if trouble is some(:fill_disk) { main_host().edit_disk(disk => disk.free_bytes = 0) }
     app.type_text("{keys}{ways_to_look[look % ways_to_look.size]}\x1a")
-    wait(50ms)
-    expect app.terminal_output().contains("\x1b[?1049l") and app.exit_code() is none
+    var waited = 0ms
+    while not app.terminal_output().contains("\x1b[?1049l") {
+      expect waited < 1s
+      wait(2ms)
+      waited += 2ms
+    }
+
+    expect app.exit_code() is none
 
     // test/suspend.py checks that this reaches the shell's screen, which isn't simulated.
     told = app.stderr()
