@@ -219,6 +219,49 @@ test "closing the terminal at NOT SAVED leaves a rescue copy, and so does a kill
   })
 }
 
+// Removes the plan's file from outside, and then makes a change.
+fn open_and_rescue() -> HostProcess {
+  app = open_plan()
+  remove_file("plan.json")
+  app.type_text("+")
+  expect becomes_true(2s, () => screen(app).contains("Rescue copy:"))
+  app
+}
+
+fn move_copy_into_place() {
+  path = "{rescue_folder}/{rescue_copies()[0]}"
+  write_file("plan.json", read_file(path) else panic("there's no such copy"))
+  remove_file(path)
+}
+
+test "NOT SAVED stays if the copy is moved into place while the program is open" with scenarios {
+  on_a_machine(() => {
+    app = open_and_rescue()
+    move_copy_into_place()
+    wait(2s)
+    expect screen(app).contains("NOT SAVED")
+
+    app.type_text("q")
+    expect app.wait_for_exit(10s) == 1
+  })
+}
+
+test "a copy that's moved into place after quitting opens as the plan" with scenarios {
+  on_a_machine(() => {
+    first = open_and_rescue()
+    first.type_text("q")
+    expect first.wait_for_exit(10s) == 1
+    move_copy_into_place()
+
+    app = open_plan()
+    wait(2s)
+    expect screen(app).contains("18:45 ✗ Orion Nebula") and not screen(app).contains("NOT SAVED")
+
+    app.type_text("q")
+    expect app.wait_for_exit(10s) == 0
+  })
+}
+
 fn first_rescued_slot(name: Str) -> Slot { rescued_plan(name).telescopes[0].slots[0] }
 
 test "of four runs on one file, each that has a change it can't save names a copy of its own"

@@ -624,3 +624,89 @@ test "after P, the selection is on its own slot and not one like it, or still in
   expect desk.press("{keys}P").contains("1 slot changed telescope.")
   expect desk.app.planner?.cursor == Place { lane, row }
 }
+
+test "= lengthens a slot, as + does" {
+  screen = screen_after("=")
+  expect screen == screen_after("+")
+  expect screen.contains(" 18:45 ✗ Orion Nebula") and screen.contains("20:50 ends 5m late")
+}
+
+test "a slot's row has its kind and length from 116 columns on" {
+  (wide, narrow) = (screen_after("", (116, 24)).lines()[2], screen_after("", (115, 24)).lines()[2])
+  expect wide.contains("planet  25m  49°  18:15 ✓ Albireo")
+  expect narrow.contains("   49°  18:15 ✓ Albireo") and not narrow.contains("planet")
+}
+
+test "the board has the chart from 21 rows on" {
+  expect screen_after("", (80, 21)).contains("─NE─")
+  expect not screen_after("", (80, 20)).contains("─NE─")
+}
+
+test "a lane that's scrolled says how many slots are above and below" {
+  rows = screen_after("jjj", (80, 11)).lines()
+  for index, name in ["Andromeda", "Pleiades", "M37"] {
+    expect rows[2 + index].cut_text("°").0.contains(name)
+  }
+
+  expect rows[5].starts_with(" ↑ 2 more, ↓ 1 more") and rows[5].ends_with("↑ 2 more, ↓ 0 more")
+}
+
+// Reads the Slots column, which comes after the kind and the two coordinates.
+fn slots_listed(screen: Str, name: Str) -> Int? {
+  rows = screen.replace("│", " ").lines().map(line => line.words().map(word => copy word))
+  (try rows.first_where(row => row.first() == name))[4].to_int()
+}
+
+test "the list of objects counts each one's slots" {
+  screen = screen_after("a")
+  expect slots_listed(screen, "Saturn") == 2 and slots_listed(screen, "M15") == 1
+}
+
+test "removing an object, and the edits before it, can be undone and redone from the list" {
+  var desk = Desk()
+  screen = desk.press("jjjjjxajjjjx")
+  expect screen.contains("Removed M15. Press u to undo.") and slots_listed(screen, "M15") is none
+  expect slots_listed(desk.press("u"), "M15") == 0
+  expect slots_listed(desk.press("u"), "M15") == 1
+  expect not desk.press("rr").contains("M15")
+}
+
+test "with no telescope, o and O do nothing and P finds nothing" {
+  var desk = Desk()
+  empty = desk.press("XXXj")
+  expect desk.press("o") == empty and desk.press("O") == empty
+  expect desk.press("P").contains("No better arrangement was found.")
+  expect desk.press("uuu") == screen_after("")
+}
+
+test "O and P each give the sample this very arrangement" {
+  var wanted = hilltop()
+  wanted.reorder(0, [0, 5, 3, 2, 4, 1])  // Saturn, M15, Pleiades, Andromeda, M37, Orion Nebula
+  wanted.reorder(2, [4, 1, 2, 3, 0])     // Almach and the Orion Nebula are swapped.
+  expect plan_after(each("O", "P")) == wanted
+}
+
+test "o doesn't count the hidden slots of other lanes" {
+  expect screen_after("jpllo").lines().last()?.trim() == "No better order was found."
+}
+
+test "a gap of one degree between obstacles is open sky, and Polaris can sit in it" {
+  (oaks, ending) = each(
+    ("270-359", "N 0° 41° up 23:00 pack up"),
+    ("270-360", "N 0° 41° up NOT APPROVED: it's behind the oaks at 22:00 23:00 pack up"),
+  )
+
+  var desk = Desk()
+  _ = desk.press("s\r\r\r\r\r\x1522:00\r\x1523:00\r")
+  _ = desk.press("t\r\r\x15oaks {oaks} 50, pines 0-90 50\x13xxxxxx")
+  _ = desk.press("anPolaris\rstar\r2 31 49\r+89 15 51\x13\r+++++++++")
+  card = pocket.printout(Schedule.of(desk.plan())).cut('\x0c').0
+  expect card.words().list().join(" ").ends_with("22:00 Polaris {ending}")
+}
+
+test "an empty skyline in a file hides nothing above the horizon, and the form asks for one" {
+  json = hilltop_json_with("all 10, oaks 60-130 35, library 250-300 20", "")
+  var desk = Desk.with_plan(Plan.from_json(json))
+  expect desk.press("").contains("16/16 approved")
+  expect desk.press("t\x13").contains("Skyline is needed.")
+}
