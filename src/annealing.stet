@@ -1,13 +1,15 @@
 // Searches a night that has too many arrangements to try them all, by simulated annealing.
 import random
 import ./arrangement { Score }
+import ./faults { Faults }
 import ./scorer { Scorer }
 import ./stretches { Spot, Stretch, Trader, any_spot }
 
 // Guides the search, which needs one number so that it can sometimes take a step for the worse. The
 // best arrangement is still chosen by the scores themselves.
 fn weight(score: Score) -> F64 {
-  faults = 27 * score.hidden + 9 * score.clashing + 3 * score.bright_or_late + score.repeating
+  Faults { hidden, clashing, bright_or_late, repeating } = score.faults
+  faults = 27 * hidden + 9 * clashing + 3 * bright_or_late + repeating
   F64(30 * faults + 5 * score.transferred + score.retimed)
 }
 

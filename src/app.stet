@@ -1,5 +1,6 @@
 // What's open on the screen, and what happens when a form is handed in.
 import io
+import ./faults { Faults }
 import ./forms { Form, Mistake }
 import ./objects { Name }
 import ./plan { Place, Plan }
@@ -126,8 +127,7 @@ pub fn App.order_lanes(edit self, lanes: [Size]) {
     "Reordered. Press u to undo."
   }
 
-  hidden =
-    lanes.sum(lane => current.schedule.verdicts[lane].count(each => each.hidden_at is not none))
+  hidden = lanes.sum(lane => Faults.in_lane(current.schedule, lane).hidden)
   @notice = if hidden == 0 { outcome } else { "{outcome} Still not approved: {hidden}." }
 }
 

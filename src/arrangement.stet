@@ -1,20 +1,14 @@
 // Judges a proposal for the whole night: whether it keeps the five limits, and how good it is. The
 // search is trusted with neither.
+import ./faults { Faults, fault_counts }
 import ./objects { are_one_object }
 import ./pins { pins_hold, start_of }
 import ./plan { Place, Plan, Slot, Telescope, is_rearranged }
-import ./schedule { Schedule, Verdict }
+import ./schedule { Schedule }
 
-// Each field counts slots over the whole night. One arrangement is better than another by the first
-// field in which they differ.
-pub data Score {
-  hidden: Int = 0,
-  clashing: Int = 0,
-  bright_or_late: Int = 0,
-  repeating: Int = 0,
-  transferred: Int = 0,
-  retimed: Int = 0,
-}
+// Between arrangements with the same faults, the better has fewer slots on another telescope, and
+// then fewer that start at another time.
+pub data Score { faults: Faults = Faults {}, transferred: Int = 0, retimed: Int = 0 }
 
 pub Score is Ordered
 
@@ -35,13 +29,9 @@ pub fn Arrangement.of(before: Schedule, origins: [List<Place>]) -> Arrangement? 
 pub spec fn is_sound(made: Arrangement, before: Schedule) -> Bool {
   is_rearranged(made.schedule.plan, before.plan, made.origins)
     and keeps_limits(made.schedule.plan, before, made.origins)
-    and made.score.faults() == faults(made.schedule)
+    and made.score.faults.counts() == fault_counts(made.schedule)
     and made.score.transferred >= 0
     and made.score.retimed >= 0
-}
-
-spec fn Score.faults(self) -> (Int, Int, Int, Int) {
-  (@hidden, @clashing, @bright_or_late, @repeating)
 }
 
 // **The five limits,** numbered as in NOTES.md.
@@ -123,18 +113,9 @@ fn end_of(slots: [Slot]) -> Int {
   pins.starts(slots)[slots.size]
 }
 
-// How many slots have each kind of fault, the most serious first.
-pub spec fn faults(schedule: Schedule) -> (Int, Int, Int, Int) {
-  (
-    schedule.verdicts.sum(lane => lane.count(each => each.hidden_at is not none)),
-    schedule.verdicts.sum(lane => lane.count(each => each.clashing_lanes.size > 0)),
-    schedule.verdicts.sum(lane => lane.count(each => each.is_too_bright or each.runs_late)),
-    schedule.verdicts.sum(lane => lane.count(each => each.repeats_kind)),
-  )
-}
-
 fn score(after: Schedule, before: Schedule, origins: [List<Place>]) -> Score {
-  claim result.faults() == faults(after) and result.transferred >= 0 and result.retimed >= 0
+  claim result.faults.counts() == fault_counts(after)
+  claim result.transferred >= 0 and result.retimed >= 0
 
   var transferred = 0, retimed = 0
   for lane, bookings in after.bookings {
@@ -145,21 +126,5 @@ fn score(after: Schedule, before: Schedule, origins: [List<Place>]) -> Score {
     }
   }
 
-  Score { ..as_it_is(after), transferred, retimed }
-}
-
-// The score for leaving every slot where it is.
-pub fn as_it_is(schedule: Schedule) -> Score {
-  claim result.faults() == faults(schedule) and result.transferred == 0 and result.retimed == 0
-
-  Score {
-    hidden: count(schedule, each => each.hidden_at is not none),
-    clashing: count(schedule, each => not each.clashing_lanes.is_empty()),
-    bright_or_late: count(schedule, each => each.is_too_bright or each.runs_late),
-    repeating: count(schedule, each => each.repeats_kind),
-  }
-}
-
-fn count(schedule: Schedule, is_counted: fn(Verdict) -> Bool) -> Int {
-  schedule.verdicts.sum(lane => lane.count(is_counted))
+  Score { faults: Faults.of(after), transferred, retimed }
 }

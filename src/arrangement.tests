@@ -14,12 +14,12 @@ fn is_allowed(lanes: [Str], written: Str) -> Bool {
 }
 
 test "a proposal is carried out and scored" {
-  expect proposed(short_night(), "00 01, 10 11")?.score == Score { hidden: 2 }
+  expect proposed(short_night(), "00 01, 10 11")?.score == Score { faults: Faults { hidden: 2 } }
   expect proposed(short_night(), "01 10, 00 11")?.score == Score { transferred: 2, retimed: 2 }
   expect proposed(short_night(), "01 10, 00 11")?.schedule.plan
     == short_night(["Andromeda, Saturn", "Orion Nebula, Pleiades"])
   expect proposed(short_night(["Pleiades, M37, -", "Pleiades"]), "00 01 02, 10")?.score
-    == Score { clashing: 2, bright_or_late: 1, repeating: 1 }
+    == Score { faults: Faults { clashing: 2, bright_or_late: 1, repeating: 1 } }
 }
 
 test "a proposal has to have each lane, and each slot once" {

@@ -3,6 +3,7 @@ import extra/term_ui as ui
 import extra/tui { Run }
 import ./cards
 import ./chart
+import ./faults { Faults }
 import ./lanes
 import ./plan { Place }
 import ./planner { Direction, Planner }
@@ -55,17 +56,10 @@ fn header(schedule: Schedule) {
 
 // Counts every lane, so a fault that's scrolled out of sight still shows.
 fn tally(schedule: Schedule) -> List<Run> {
-  var objects = 0, clashing = 0
-  for lane, bookings in schedule.bookings {
-    for row, booking in bookings {
-      if booking.object is not none { objects += 1 }
-      if not schedule.verdicts[lane][row].clashing_lanes.is_empty() { clashing += 1 }
-    }
-  }
-
+  Faults { hidden, clashing, .. } = Faults.of(schedule)
   approved = schedule.approved_count()
-  style = if approved == objects { styles.good } else { styles.bad }
-  var runs: List<Run> = [Run { text: "{approved}/{objects} approved ", style }]
+  style = if hidden == 0 { styles.good } else { styles.bad }
+  var runs: List<Run> = [Run { text: "{approved}/{approved + hidden} approved ", style }]
   if clashing > 0 {
     runs.push(Run { text: "{clashing} clashing ", style: styles.of_concern(:clash) })
   }

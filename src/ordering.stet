@@ -1,8 +1,8 @@
 // Searches for the order of a lane that has the fewest faults, by simulated annealing. It only
 // proposes an order. Whether that's approved is for the schedule to say, as with any other.
 import random
-import ./arrangement
 import ./bookings { Booking }
+import ./faults { Faults, fault_counts }
 import ./objects { Kind }
 import ./pins { pins_hold }
 import ./plan { Plan, Slot, differ_only_in_slots, have_same_slots }
@@ -10,22 +10,17 @@ import ./prospects { Prospect }
 import ./schedule { Schedule, repeats }
 import ./stretches { Spot, Trader }
 
-// Each field counts slots. One order is better than another by the first field in which they
-// differ. The clashing slots include those in other lanes that clash only with this one.
-data Faults {
-  hidden: Int = 0,
-  clashing: Int = 0,
-  bright_or_late: Int = 0,
-  repeating: Int = 0,
-  moved: Int = 0,
-}
+// An order's faults, and how many slots it puts in another row. The clashing slots include those in
+// other lanes that clash only with this one.
+data LaneScore { faults: Faults = Faults {}, moved: Int = 0 }
 
-Faults is Ordered
+LaneScore is Ordered
 
 // Guides the search, which needs one number so that it can sometimes take a step for the worse. A
 // clash usually counts twice, once for each of its slots.
-fn Faults.weight(self) -> F64 {
-  F64(120 * @hidden + 30 * @clashing + 40 * @bright_or_late + 20 * @repeating + @moved)
+fn LaneScore.weight(self) -> F64 {
+  Faults { hidden, clashing, bright_or_late, repeating } = @faults
+  F64(120 * hidden + 30 * clashing + 40 * bright_or_late + 20 * repeating + @moved)
 }
 
 const first_temperature = 60.0
@@ -63,10 +58,10 @@ pub fn order_lanes(edit plan: Plan, lanes: [Size]) -> List<List<Size>> {
   claim pins_hold(plan.telescopes, old plan.telescopes)
 
   // **Never worse,** over the whole night, taking the most serious kind of fault first.
-  claim arrangement.faults(Schedule.of(plan)) <= arrangement.faults(Schedule.of(old plan))
+  claim fault_counts(Schedule.of(plan)) <= fault_counts(Schedule.of(old plan))
 
   var before = copy plan.telescopes, orders = List<List<Size>>(), now = Schedule.of(copy plan)
-  first_score = arrangement.as_it_is(now)
+  first_faults = Faults.of(now)
   for lane in lanes {
     order = best_order(now, lane)
     plan.reorder(lane, order)
@@ -75,7 +70,7 @@ pub fn order_lanes(edit plan: Plan, lanes: [Size]) -> List<List<Size>> {
   }
 
   if not pins.are_held(plan.telescopes, before) { panic("an order keeps each pin's start") }
-  if arrangement.as_it_is(now) > first_score { panic("an order leaves the night no worse") }
+  if Faults.of(now) > first_faults { panic("an order leaves the night no worse") }
   orders
 }
 
@@ -100,8 +95,8 @@ pub fn best_order(schedule: Schedule, lane: Size) -> List<Size> {
     rivals,
   }
 
-  var rng = random.new(seed), faults = search.faults_of(order)
-  var best = copy order, fewest = faults
+  var rng = random.new(seed), score = search.score_of(order)
+  var best = copy order, fewest = score
   tries = min(400 * count * count, most_slots_judged / count)
   slots = schedule.plan.telescopes[lane].slots
   has_pins = slots.any(slot => slot.is_pinned)
@@ -112,12 +107,12 @@ pub fn best_order(schedule: Schedule, lane: Size) -> List<Size> {
       neighbor(order, edit rng)
     }
 
-    found = search.faults_of(candidate)
+    found = search.score_of(candidate)
     if found < fewest { (best, fewest) = (candidate, found) }
 
     cooling = (last_temperature / first_temperature).pow(F64(tried) / F64(tries))
-    chance = ((faults.weight() - found.weight()) / (first_temperature * cooling)).exp()
-    if rng.float() < chance { (order, faults) = (candidate, found) }
+    chance = ((score.weight() - found.weight()) / (first_temperature * cooling)).exp()
+    if rng.float() < chance { (order, score) = (candidate, found) }
   }
 
   best
@@ -174,8 +169,8 @@ fn neighbor_around_pins(order: [Size], slots: [Slot], edit rng: random.Rng) -> L
   if trader.trade(edit parts, slots, from, to, edit rng) { stretches.join(parts, 0) } else { none }
 }
 
-fn Search.faults_of(edit self, order: [Size]) -> Faults {
-  var total = Faults {}, start = 0, last_kind: Kind? = none
+fn Search.score_of(edit self, order: [Size]) -> LaneScore {
+  var total = Faults {}, moved = 0, start = 0, last_kind: Kind? = none
   var is_spoiled = List.filled(@rivals.size, false)
   for position, row in order {
     own = @placing(row, start)
@@ -189,13 +184,13 @@ fn Search.faults_of(edit self, order: [Size]) -> Faults {
     }
 
     if repeats(last_kind, @kinds[row]) { total.repeating += 1 }
-    if position != row { total.moved += 1 }
+    if position != row { moved += 1 }
 
     last_kind = @kinds[row] else last_kind
     start += @schedule.plan.telescopes[@lane].slots[row].minutes
   }
 
-  total
+  LaneScore { faults: total, moved }
 }
 
 fn Search.placing(edit self, row: Size, start: Int) -> edit Placing {

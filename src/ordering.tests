@@ -141,10 +141,10 @@ test "ordering any lanes never leaves the night worse, by its most serious fault
   seed: u32,
 ) {
   var rng = random.new(seed), sample = crowded_night(edit rng)
-  before = arrangement.as_it_is(Schedule.of(sample))
+  before = Faults.of(Schedule.of(sample))
   lanes: List<Size> = if rng.below(2) == 0 { [rng.below(3)] } else { [0, 1, 2] }
   _ = order_lanes(edit sample, lanes)
-  expect arrangement.as_it_is(Schedule.of(sample)) <= before
+  expect Faults.of(Schedule.of(sample)) <= before
 }
 
 test "a long lane that's the wrong way round is put right" {

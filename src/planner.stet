@@ -1,6 +1,7 @@
 // The plan that's being edited, with a cursor and a history. Every change goes through `commit`,
 // which works out the whole schedule again.
-import ./arrangement { Arrangement, faults, keeps_limits }
+import ./arrangement { Arrangement, keeps_limits }
+import ./faults { fault_counts }
 import ./ordering
 import ./objects { Name }
 import ./pins { pins_hold }
@@ -192,7 +193,7 @@ pub fn Planner.order_lanes(edit self, lanes: [Size]) {
   claim have_same_slots(@schedule.plan.telescopes, old @schedule.plan.telescopes)
   claim differ_only_in_slots(@schedule.plan, old @schedule.plan)
   claim pins_hold(@schedule.plan.telescopes, old @schedule.plan.telescopes)
-  claim faults(Schedule.of(@schedule.plan)) <= faults(Schedule.of(old @schedule.plan))
+  claim fault_counts(Schedule.of(@schedule.plan)) <= fault_counts(Schedule.of(old @schedule.plan))
 
   var changed = copy @plan()
   _ = ordering.order_lanes(edit changed, lanes)
@@ -207,7 +208,7 @@ pub fn Planner.plan_night(edit self) -> Arrangement? {
     is_rearranged(@schedule.plan, old @schedule.plan, found.origins)
       and keeps_limits(@schedule.plan, old @schedule, found.origins)
       and found.schedule.plan == @schedule.plan
-      and faults(found.schedule) < faults(old @schedule)
+      and fault_counts(found.schedule) < fault_counts(old @schedule)
   } else {
     identical(self, old self)
   }

@@ -110,7 +110,7 @@ pub fn Scorer.update(edit self, stretches: [Stretch], lane: Size) {
     }
   }
 
-  @score.repeating += repeating - replace(edit @repeats_by_lane[lane], repeating)
+  @score.faults.repeating += repeating - replace(edit @repeats_by_lane[lane], repeating)
 }
 
 pub fn Scorer.update_all(edit self, stretches: [Stretch]) {
@@ -155,16 +155,16 @@ fn Scorer.count(edit self, number: Size, standing: Standing, sign: Int) -> Int {
     if other.lane == standing.lane {
       if is_away or other.lane != @facts[twin].home { @breaches += sign }
     } else if other.start < standing.end and standing.start < other.end {
-      @score.clashing += Int(other.clashes + sign > 0) - Int(other.clashes > 0)
+      @score.faults.clashing += Int(other.clashes + sign > 0) - Int(other.clashes > 0)
       other.clashes += sign
       clashes += 1
     }
   }
 
   @breaches += sign * Int(not @facts[number].may_enter[standing.lane])
-  @score.hidden += sign * Int(standing.is_hidden)
-  @score.clashing += sign * Int(clashes > 0)
-  @score.bright_or_late += sign * Int(standing.is_bright_or_late)
+  @score.faults.hidden += sign * Int(standing.is_hidden)
+  @score.faults.clashing += sign * Int(clashes > 0)
+  @score.faults.bright_or_late += sign * Int(standing.is_bright_or_late)
   @score.transferred += sign * Int(is_away)
   @score.retimed += sign * Int(standing.start != @facts[number].old_start)
   clashes

@@ -1,6 +1,7 @@
 // Finds the best arrangement of all the slots in all the lanes.
 import ./annealing
-import ./arrangement { Arrangement, Score, faults, is_sound }
+import ./arrangement { Arrangement, Score, is_sound }
+import ./faults { Faults, fault_counts }
 import ./ordering
 import ./plan { Place }
 import ./schedule { Schedule }
@@ -10,13 +11,13 @@ import ./stretches { Stretch }
 // Returns none if nothing better than the present one is found.
 pub fn better_arrangement(before: Schedule) -> Arrangement? {
   claim if result is some(found) {
-    is_sound(found, before) and faults(found.schedule) < faults(before)
+    is_sound(found, before) and fault_counts(found.schedule) < fault_counts(before)
   }
 
   ordered = checked(before, with_each_lane_ordered(before))
   searched = checked(before, search(before, ordered.origins))
   best = if searched.score < ordered.score { searched } else { ordered }
-  if best.score < arrangement.as_it_is(before) { best } else { none }
+  if best.score.faults < Faults.of(before) { best } else { none }
 }
 
 fn checked(before: Schedule, origins: [List<Place>]) -> Arrangement {

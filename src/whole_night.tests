@@ -30,7 +30,7 @@ test "an empty lane takes a slot, unless the other would then end too early" {
 
 test "a telescope isn't given an object that it already has" {
   found = better_arrangement(Schedule.of(short_night(["Saturn, Andromeda", "Saturn, Pleiades"])))
-  expect found?.score == Score { hidden: 1, retimed: 2 }
+  expect found?.score == Score { faults: Faults { hidden: 1 }, retimed: 2 }
 }
 
 test "a break stays with its telescope, which may not run late to make room" {
@@ -151,7 +151,7 @@ test "a night that's too large to try all of still has its objects traded" {
 
   before = Schedule.of(plan)
   expect not is_small(to_stretches(before.plan.places(), before))
-  expect better_arrangement(before)?.score.hidden == 0
+  expect better_arrangement(before)?.score.faults.hidden == 0
 }
 
 test "a larger night is never worse than ordering each lane would make it" {
@@ -161,5 +161,5 @@ test "a larger night is never worse than ordering each lane would make it" {
   _ = ordering.order_lanes(edit ordered, [0, 1, 2, 3])
 
   found = better_arrangement(before)?.schedule else before
-  expect arrangement.as_it_is(found) <= arrangement.as_it_is(Schedule.of(ordered))
+  expect Faults.of(found) <= Faults.of(Schedule.of(ordered))
 }
