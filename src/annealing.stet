@@ -1,12 +1,13 @@
 // Searches a night that has too many arrangements to try them all, by simulated annealing.
 import random
 import ./arrangement { Score }
+import ./cooling { Cooling }
 import ./faults { Faults }
 import ./scorer { Scorer }
 import ./stretches { Spot, Stretch, Trader, any_spot }
 
-// Guides the search, which needs one number so that it can sometimes take a step for the worse. The
-// best arrangement is still chosen by the scores themselves.
+// Each kind of fault weighs three times the next, and the least outweighs several changes of
+// telescope. cooling.stet says why these aren't the weights for one lane.
 fn weight(score: Score) -> F64 {
   Faults { hidden, clashing, bright_or_late, repeating } = score.faults
   faults = 27 * hidden + 9 * clashing + 3 * bright_or_late + repeating
@@ -14,9 +15,9 @@ fn weight(score: Score) -> F64 {
 }
 
 // Each round starts from the best arrangement so far. The second only tidies it.
-table Round | first_temperature: F64 | last_temperature: F64 | percent_of_work: Int {
-  explore   | 200.0                  | 0.5                   | 90
-  tidy      | 1.0                    | 0.2                   | 10
+table Round | cooling: Cooling | percent_of_work: Int {
+  explore   | Cooling { first_temperature: 200.0, last_temperature: 0.5 } | 90
+  tidy      | Cooling { first_temperature: 1.0, last_temperature: 0.2 } | 10
 }
 
 const temperatures_in_round = 100
@@ -56,11 +57,8 @@ fn Search.cool(edit self, round: Round, work: Int) {
   @scorer.update_all(@all)
   began = @work_done()
   for step in 1..=temperatures_in_round {
-    progress = F64(step) / F64(temperatures_in_round)
-    cooling = (round.last_temperature / round.first_temperature).pow(progress)
-    while @work_done() - began < work * step / temperatures_in_round {
-      @try_trade(round.first_temperature * cooling)
-    }
+    temperature = round.cooling.temperature(step, temperatures_in_round)
+    while @work_done() - began < work * step / temperatures_in_round { @try_trade(temperature) }
   }
 }
 
@@ -74,7 +72,7 @@ fn Search.try_trade(edit self, temperature: F64) {
   @rescore()
   if @scorer.breaches == 0 {
     if @scorer.score < @fewest { (@best, @fewest) = (@all, @scorer.score) }
-    if @rng.float() < ((before - weight(@scorer.score)) / temperature).exp() { return }
+    if cooling.accepts(before, weight(@scorer.score), temperature, edit @rng) { return }
   }
 
   @trader.undo(edit @all, @scorer.slots)

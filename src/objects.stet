@@ -81,6 +81,17 @@ pub fn SkyObject.is_same_as(self, other: SkyObject) -> Bool {
       <= same_within_arcseconds * arcseconds_to_pole
 }
 
+// Returns the positions of those that are the same object as this one. A break has no twins.
+pub fn twins_of(shown: SkyObject?, candidates: [SkyObject?]) -> List<Size> {
+  object = shown else return []
+  var twins = List<Size>()
+  for index, candidate in candidates {
+    if candidate is some(other) and object.is_same_as(other) { twins.push(index) }
+  }
+
+  twins
+}
+
 // If one volunteer is told about a clash, so is the other.
 pub proof fn sameness_is_mutual(a: SkyObject, b: SkyObject) {
   claim a.is_same_as(b) == b.is_same_as(a)

@@ -80,3 +80,9 @@ test "two planets aren't one object, and nor are the Moon and a star" {
   expect not SkyObject { ..here, kind: :planet }.is_same_as(SkyObject { ..there, kind: :planet })
   expect not SkyObject { ..here, kind: :moon }.is_same_as(SkyObject { ..there, kind: :star })
 }
+
+test "an object's twins are found by their coordinates, and a break has none" {
+  (m42, m81) = (at("5 35 17", "-5 23 28"), at("9 55 33", "69 03 55"))
+  shown: List<SkyObject?> = [m42, none, m81, at("5 35 24", "-5 27")]
+  expect twins_of(m42, shown) == [0, 3] and twins_of(none, shown) == []
+}

@@ -2,8 +2,9 @@
 // proposes an order. Whether that's approved is for the schedule to say, as with any other.
 import random
 import ./bookings { Booking }
+import ./cooling { Cooling }
 import ./faults { Faults, fault_counts }
-import ./objects { Kind }
+import ./objects { Kind, twins_of }
 import ./pins { pins_hold }
 import ./plan { Plan, Slot, differ_only_in_slots, have_same_slots }
 import ./prospects { Prospect }
@@ -16,15 +17,14 @@ data LaneScore { faults: Faults = Faults {}, moved: Int = 0 }
 
 LaneScore is Ordered
 
-// Guides the search, which needs one number so that it can sometimes take a step for the worse. A
-// clash usually counts twice, once for each of its slots.
+// A clash usually counts twice, once for each of its slots, so it outweighs a slot that's too
+// bright or late. cooling.stet says why these aren't the weights for a whole night.
 fn LaneScore.weight(self) -> F64 {
   Faults { hidden, clashing, bright_or_late, repeating } = @faults
   F64(120 * hidden + 30 * clashing + 40 * bright_or_late + 20 * repeating + @moved)
 }
 
-const first_temperature = 60.0
-const last_temperature = 0.5
+const lane_cooling = Cooling { first_temperature: 60.0, last_temperature: 0.5 }
 
 // A fixed seed gives the same order for the same plan.
 const seed = 1
@@ -81,6 +81,7 @@ pub fn best_order(schedule: Schedule, lane: Size) -> List<Size> {
   if count < 2 { return order }
 
   (booked, rivals) = (schedule.bookings[lane], rivals_of(schedule, lane))
+  rival_objects = rivals.map(rival => rival.booking.object)
   var search = Search {
     schedule,
     lane,
@@ -91,7 +92,7 @@ pub fn best_order(schedule: Schedule, lane: Size) -> List<Size> {
       schedule.night,
       booked[count - 1].end,
     ),
-    twins: booked.map(each => twins_of(each, rivals)),
+    twins: booked.map(each => twins_of(each.object, rival_objects)),
     rivals,
   }
 
@@ -110,9 +111,10 @@ pub fn best_order(schedule: Schedule, lane: Size) -> List<Size> {
     found = search.score_of(candidate)
     if found < fewest { (best, fewest) = (candidate, found) }
 
-    cooling = (last_temperature / first_temperature).pow(F64(tried) / F64(tries))
-    chance = ((score.weight() - found.weight()) / (first_temperature * cooling)).exp()
-    if rng.float() < chance { (order, score) = (candidate, found) }
+    temperature = lane_cooling.temperature(tried, tries)
+    if cooling.accepts(score.weight(), found.weight(), temperature, edit rng) {
+      (order, score) = (candidate, found)
+    }
   }
 
   best
@@ -132,16 +134,6 @@ fn rivals_of(schedule: Schedule, lane: Size) -> List<Rival> {
 
   rivals.sort_by(rival => rival.clashes_anyway)
   rivals
-}
-
-fn twins_of(booking: Booking, rivals: [Rival]) -> List<Size> {
-  object = booking.object else return []
-  var twins = List<Size>()
-  for index, rival in rivals {
-    if rival.booking.object is some(theirs) and object.is_same_as(theirs) { twins.push(index) }
-  }
-
-  twins
 }
 
 // Swaps two slots, or carries one to another row.

@@ -1,7 +1,7 @@
 // Keeps the score of an arrangement while a search changes it, by looking only at the slots that
 // have moved. Slots are numbered through the night as it was, lane by lane.
 import ./arrangement { Score, allowed_ends }
-import ./objects { Kind, SkyObject }
+import ./objects { Kind, twins_of }
 import ./plan { Place, Slot }
 import ./prospects { Prospect }
 import ./schedule { Schedule, repeats }
@@ -57,7 +57,7 @@ pub fn Scorer.new(before: Schedule) -> Scorer {
       may_enter: List.filled_by(telescopes.size, lane => {
         lane == home or (kind is some(shown) and not telescopes[lane].does_avoid(shown))
       }),
-      twins: twins_of(number, objects),
+      twins: twins_of(objects[number], objects).filter(other => other != number),
     }
   })
 
@@ -76,16 +76,6 @@ pub fn Scorer.new(before: Schedule) -> Scorer {
     spots: List.filled(places.size, Spot { stretch: 0, at: 0 }),
     repeats_by_lane: List.filled(telescopes.size, 0),
   }
-}
-
-fn twins_of(number: Size, objects: [SkyObject?]) -> List<Size> {
-  object = objects[number] else return []
-  var twins = List<Size>()
-  for other, shown in objects {
-    if other != number and shown is some(theirs) and object.is_same_as(theirs) { twins.push(other) }
-  }
-
-  twins
 }
 
 // The score is right once this has been called for each lane that has changed.
