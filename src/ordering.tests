@@ -1,3 +1,5 @@
+import random
+import ./lane_annealing { best_order }
 import ./plan { Place, Plan, Slot, Telescope }
 import ./samples { hilltop, hilltop_json_with, short_night }
 import ./site { ClockTime, Site }

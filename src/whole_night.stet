@@ -1,7 +1,7 @@
-// Finds the best arrangement of all the slots in all the lanes.
-import ./annealing
+// What `P` does: find the best arrangement of all the slots in all the lanes.
 import ./arrangement { Arrangement, Score, is_sound }
 import ./faults { Faults, fault_counts }
+import ./night_annealing
 import ./ordering
 import ./plan { Place }
 import ./schedule { Schedule }
@@ -42,7 +42,7 @@ fn search(before: Schedule, start: [List<Place>]) -> List<List<Place>> {
   if is_small(all) { return to_origins(try_all(before, all), before) }
 
   work = min(work_per_slot * unpinned_count(all), most_work_to_anneal)
-  to_origins(annealing.improve(Scorer(before), all, work), before)
+  to_origins(night_annealing.improve(Scorer(before), all, work), before)
 }
 
 fn unpinned_count(all: [Stretch]) -> Int { all.sum(stretch => stretch.numbers.size) }

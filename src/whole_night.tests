@@ -119,7 +119,7 @@ test "a small night gets the best arrangement that there is" (seed: u32) {
 
 fn annealed(before: Schedule, work: Int) -> List<List<Place>> {
   to_origins(
-    annealing.improve(Scorer(before), to_stretches(before.plan.places(), before), work),
+    night_annealing.improve(Scorer(before), to_stretches(before.plan.places(), before), work),
     before,
   )
 }

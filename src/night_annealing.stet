@@ -1,4 +1,5 @@
-// Searches a night that has too many arrangements to try them all, by simulated annealing.
+// The search behind `P`, for a night that has too many arrangements to try them all. It works by
+// simulated annealing, and only proposes an arrangement, which arrangement.stet checks.
 import random
 import ./arrangement { Score }
 import ./cooling { Cooling }
@@ -28,7 +29,7 @@ const seed = 1
 // Work is in the Scorer's units, of which 150 million take about a second.
 const work_per_trade = 25
 
-type Search {
+type NightSearch {
   scorer: Scorer,
   all: List<Stretch>,
   unpinned: List<Size>,
@@ -45,14 +46,14 @@ pub fn improve(take scorer: Scorer, start: [Stretch], work: Int) -> List<Stretch
   unpinned = start.flat_map(stretch => stretch.numbers)
   if unpinned.is_empty() { return copy start }
 
-  var search = Search { fewest: scorer.score, scorer, all: [], unpinned, best: copy start }
+  var search = NightSearch { fewest: scorer.score, scorer, all: [], unpinned, best: copy start }
   for round in Round.all { search.cool(round, work * round.percent_of_work / 100) }
   search.best
 }
 
-fn Search.work_done(self) -> Int { @scorer.work + work_per_trade * @trades }
+fn NightSearch.work_done(self) -> Int { @scorer.work + work_per_trade * @trades }
 
-fn Search.cool(edit self, round: Round, work: Int) {
+fn NightSearch.cool(edit self, round: Round, work: Int) {
   @all = copy @best
   @scorer.update_all(@all)
   began = @work_done()
@@ -62,7 +63,7 @@ fn Search.cool(edit self, round: Round, work: Int) {
   }
 }
 
-fn Search.try_trade(edit self, temperature: F64) {
+fn NightSearch.try_trade(edit self, temperature: F64) {
   @trades += 1
   number = @choose_slot()
   (from, to) = (@scorer.spot_of(number), @choose_spot(number))
@@ -79,12 +80,12 @@ fn Search.try_trade(edit self, temperature: F64) {
   @rescore()
 }
 
-fn Search.rescore(edit self) {
+fn NightSearch.rescore(edit self) {
   for spot in @trader.spots { @scorer.update(@all, @all[spot.stretch].lane) }
 }
 
 // A slot that has a fault is about three times as likely as another.
-fn Search.choose_slot(edit self) -> Size {
+fn NightSearch.choose_slot(edit self) -> Size {
   for _ in 0..2 {
     number = @unpinned[@rng.below(@unpinned.size)]
     if @scorer.has_fault(number) { return number }
@@ -94,7 +95,7 @@ fn Search.choose_slot(edit self) -> Size {
 }
 
 // A slot is sometimes sent back to where it was, since chance would seldom undo a needless move.
-fn Search.choose_spot(edit self, number: Size) -> Spot {
+fn NightSearch.choose_spot(edit self, number: Size) -> Spot {
   match @rng.below(100) {
     0..=14 => {
       (lane, minute) = @scorer.home_of(number)
@@ -105,7 +106,7 @@ fn Search.choose_spot(edit self, number: Size) -> Spot {
   }
 }
 
-fn Search.spot_at(self, lane: Size, minute: Int) -> Spot {
+fn NightSearch.spot_at(self, lane: Size, minute: Int) -> Spot {
   stretch = @all.partition_point(each => (each.lane, each.start) <= (lane, minute)) - 1
   var end = @all[stretch].start
   for at, number in @all[stretch].numbers {
