@@ -85,15 +85,16 @@ pub fn Scorer.update(edit self, stretches: [Stretch], lane: Size) {
     stretch = stretches[index]
     if stretch.lane != lane { break }
 
+    slot_count = stretch.numbers.size + Int(stretch.pin is not none)
+    @work += slot_count
     var start = stretch.start
-    for at in 0..=stretch.numbers.size {
-      number = (stretch.numbers.get(at) else stretch.pin) else break
+    for at in 0..slot_count {
+      number = (stretch.numbers.get(at) else stretch.pin) else panic("the pin comes last")
       if not (@standings[number] is some(now) and now.lane == lane and now.start == start) {
         @put(number, lane, start)
       }
 
       @spots[number] = Spot { stretch: index, at }
-      @work += 1
       repeating += Int(repeats(last_kind, @facts[number].kind))
       last_kind = @facts[number].kind else last_kind
       start += @slots[number].minutes
