@@ -16,6 +16,7 @@ import ./plan_file { PlanFile }
 import ./pocket
 import ./rescue { Rescue }
 import ./schedule { Schedule }
+import ./search_keys
 import ./view
 
 // Plans a star party, which is kept in FILE.
@@ -84,7 +85,7 @@ fn autosave(edit state: State) {
     ui.every("save", if state.file.holds(current) { check_interval } else { save_interval })
   var is_suspending = false
   ui.intercept_keys(event => {
-    if view.may_be_slow(event) { is_due = true }
+    if search_keys.may_start_search(event) { is_due = true }
     if event is :key(:char('z'), :ctrl) { is_suspending = true }
     false
   })

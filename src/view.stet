@@ -1,6 +1,5 @@
 // Chooses what the screen shows, and what each key does there.
 import extra/term_ui as ui
-import extra/tui
 import ./app { App, SaveProblem }
 import ./board
 import ./card_screen
@@ -8,6 +7,7 @@ import ./form_dialog
 import ./forms { Form }
 import ./help
 import ./object_list
+import ./search_keys
 import ./styles
 
 // This runs again after every key, so the state changes only inside a handler. A search is
@@ -31,9 +31,6 @@ pub fn show(edit state: App, on_search: fn()) {
   // The first form was canceled, so there's nothing to plan.
   if state.planner is none and state.form is none { ui.quit() }
 }
-
-// Searching a very large night can take longer than the program is given to stop.
-pub fn may_be_slow(event: tui.Event) -> Bool { event is :key(:char('o' | 'O' | 'P'), _) }
 
 fn show_save_problem(problem: SaveProblem) {
   ui.column(padding: (1, 0), style: styles.bad, () => {
@@ -67,22 +64,7 @@ fn show_board(edit state: App, on_search: fn()) {
   }
 
   if ui.is_pressed(:char('q')) { ui.quit() }
-
-  (lane, count) = (planner.cursor.lane, planner.plan().telescopes.size)
-  if count > 0 and ui.is_pressed(:char('o')) {
-    on_search()
-    state.order_lanes([lane])
-  }
-
-  if count > 0 and ui.is_pressed(:char('O')) {
-    on_search()
-    state.order_lanes(List.filled_by(count, each => each))
-  }
-
-  if ui.is_pressed(:char('P')) {
-    on_search()
-    state.plan_night()
-  }
+  search_keys.handle(edit state, on_search)
 }
 
 fn show_objects(edit state: App) {
