@@ -2,7 +2,10 @@
 import sockets { FakeSignals }
 import system { FakeDisk, FakeEnv, FakeLog, FakeStdin, FakeStdout }
 import unix { FakeTerminal }
+import ./plan { Plan }
+import ./pocket
 import ./samples { hilltop, hilltop_json, hilltop_json_with, short_night }
+import ./schedule { Schedule }
 
 fn disk_with_plan() -> FakeDisk {
   var disk = FakeDisk.new()
