@@ -20,8 +20,12 @@ pub fn hilltop_json_with(before: Str, after: Str) -> List<u8> {
   hilltop_json.replace(before, after)
 }
 
+pub fn hilltop_with(before: Str, after: Str) -> Plan {
+  Plan.from_json(hilltop_json_with(before, after))
+}
+
 pub fn schedule_with(before: Str, after: Str) -> Schedule {
-  Schedule.of(Plan.from_json(hilltop_json_with(before, after)))
+  Schedule.of(hilltop_with(before, after))
 }
 
 // Four telescopes under tall trees show Andromeda and then M81, in a ten-minute party before

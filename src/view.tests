@@ -4,31 +4,10 @@ import ./angles { Longitude }
 import ./cards
 import ./plan { Place, Plan, Telescope }
 import ./pocket
-import ./samples { all_wrong, hilltop, hilltop_json_with, short_night }
+import ./samples { all_wrong, hilltop, hilltop_with, short_night }
 import ./schedule { Schedule }
+import ./screen_tests/desk { Desk, plan_after, screen_after }
 import ./site { ClockTime, Night, PartyDate, Site, ZoneName }
-
-// The program on a screen with no terminal.
-type Desk { app: App, session: ui.Session }
-
-fn Desk.new(size: (Int, Int) = (80, 24)) -> Desk {
-  Desk { app: App.new(hilltop()), session: ui.Session.new(size) }
-}
-
-// Types the keys, and returns the text on the screen.
-fn Desk.press(edit self, keys: Str) -> Text {
-  @session.send_keys(keys)
-  @session
-    .render((edit provider) => with ui.View = edit provider {
-      show(edit @app, () => {})
-    })
-    .text()
-}
-
-fn screen_after(keys: Str, size: (Int, Int) = (80, 24)) -> Text {
-  var desk = Desk(size)
-  desk.press(keys)
-}
 
 test "the board shows each slot's time, marks and height" {
   screen = screen_after("")
@@ -71,7 +50,7 @@ test "a small screen scrolls to the cursor" {
 }
 
 test "any keys on any screen draw without a panic" (choices: List<u8>, columns: u8, rows: u8) {
-  var desk = Desk((columns, rows % 50))
+  var desk = Desk(hilltop(), (columns, rows % 50))
   _ = desk.press("")
   for choice in choices.first_items(15) {
     events = desk.session.active_events()
@@ -82,24 +61,20 @@ test "any keys on any screen draw without a panic" (choices: List<u8>, columns: 
 
 const site_keys = "Beach\r33.87 S\r151.21 E\rsydney\r2027-06-05\r18:00\r21:00\r"
 
-fn Desk.empty() -> Desk {
-  Desk { app: App.new(none), session: ui.Session.new((80, 24)) }
-}
-
 test "a new plan begins by asking for the site" {
-  var desk = Desk.empty()
+  var desk = Desk(none)
   expect desk.press("").contains("Where and when")
   expect desk.press(site_keys).contains("Beach · Sat 5 Jun 2027, 18:00-21:00 AEST")
 }
 
 test "canceling the first form quits" {
-  var desk = Desk.empty()
+  var desk = Desk(none)
   _ = desk.press("\x1b")
   expect desk.session.has_quit() and desk.app.planner is none
 }
 
 test "a mistake keeps the form open, at the field that has it" {
-  var desk = Desk.empty()
+  var desk = Desk(none)
   screen = desk.press(site_keys.replace("151.21 E", "151.21"))
   expect screen.contains(`Longitude can't be "151.21".`) and screen.contains("With its side")
   expect not desk.press(" E").contains("can't be")
@@ -123,7 +98,7 @@ test "a new date recalculates the lanes, and warns about what moves" {
 }
 
 test "a new telescope gets an empty lane" {
-  var desk = Desk.empty()
+  var desk = Desk(none)
   expect desk.press(site_keys).contains("Press n to add a telescope.")
   screen = desk.press("nDob\rAnn\rall 10\r\r")
   expect screen.contains("Dob · Ann") and screen.contains("a adds an object")
@@ -252,10 +227,6 @@ test "c shows a telescope's card with its warnings, and the arrows show the othe
   expect screen_after("c\x1b[F\x1b[C").contains("18:15-18:30  Albireo (double)")
 }
 
-fn Desk.with_all_wrong(size: (Int, Int)) -> Desk {
-  Desk { app: App.new(all_wrong()), session: ui.Session.new(size) }
-}
-
 const every_warning: List<Text> = [
   "NOT APPROVED: it's behind the oaks at 16:10",
   "CLASH: also showing on Birch and Cedar and Dob",
@@ -265,19 +236,19 @@ const every_warning: List<Text> = [
 ]
 
 test "the board and the card both show all of a slot's warnings" {
-  var desk = Desk.with_all_wrong((80, 24))
+  var desk = Desk(all_wrong())
   screen = desk.press(each("j", "c"))
   for warning in every_warning { expect screen.contains(warning) }
 }
 
 test "a narrow card wraps its warnings, and doesn't cut them" {
-  var desk = Desk.with_all_wrong((40, 60))
+  var desk = Desk(all_wrong(), (40, 60))
   words = desk.press("c").replace("│", " ").words().list().join(" ")
   for warning in every_warning { expect words.contains(warning) }
 }
 
 test "a clash is marked in its lane and counted, whatever else is wrong with the slot" {
-  var desk = Desk.with_all_wrong((110, 24))
+  var desk = Desk(all_wrong(), (110, 24))
   screen = desk.press("")
   expect screen.count("16:10 ✗!M81") == 4 and screen.contains("0/8 approved 8 clashing")
 }
@@ -329,13 +300,6 @@ test "b adds a break, which isn't called approved" {
 
 test "Delete removes a slot, as x does" { expect screen_after("j\x1b[3~") == screen_after("jx") }
 
-fn plan_after(keys: Str) -> Plan {
-  var desk = Desk()
-  _ = desk.press(keys)
-  expect desk.app.form is none
-  copy (desk.app.planner else panic("there's no plan")).plan()
-}
-
 test "any telescope's or object's form that's handed in untouched changes nothing" {
   for lane in 0..3 { expect plan_after("l".repeat(lane) + "t\x13") == hilltop() }
   for index in 0..12 {
@@ -378,7 +342,7 @@ test "only a new date brings the reminder, which covers the Moon and comets too"
 const victoria_keys = "Beacon Hill\r48.44 N\r123.29 W\rVictoria\r2027-01-09\r19:00\r21:00\r"
 
 test "Australia's Victoria is refused for Canada's, where the Orion Nebula is behind the firs" {
-  var desk = Desk.empty()
+  var desk = Desk(none)
   screen = desk.press(victoria_keys)
   expect desk.app.planner is none
   expect screen.contains("Australia/Victoria") and screen.contains("check the longitude too")
@@ -471,20 +435,17 @@ test "a longitude on the wrong side is refused, unless the zone becomes UTC too"
   expect screen.contains("18:15-20:45 UTC") and not screen.contains("CHECK THE TIME ZONE")
 }
 
-fn Desk.with_far_zone(size: (Int, Int)) -> Desk {
-  plan = Plan.from_json(hilltop_json_with("America/Denver", "Etc/GMT-7"))
-  Desk { app: App.new(plan), session: ui.Session.new(size) }
-}
+fn with_far_zone() -> Plan { hilltop_with("America/Denver", "Etc/GMT-7") }
 
 test "the warning about a file's zone goes when it's mended, and comes back with an undo" {
-  var desk = Desk.with_far_zone((80, 24))
+  var desk = Desk(with_far_zone())
   expect desk.press("").contains("CHECK THE TIME ZONE: Etc/GMT-7")
   expect desk.press("s\r\r\r\x15Denver\x13") == screen_after("")
   expect desk.press("u").contains("CHECK THE TIME ZONE: Etc/GMT-7")
 }
 
 test "the warning about a zone is whole on a small screen, and stays as a card scrolls" {
-  var desk = Desk.with_far_zone((each(30, 80), each(8, 24)))
+  var desk = Desk(with_far_zone(), (each(30, 80), each(8, 24)))
   screen = desk.press(each("", "jjjjj", "XXX", "c", "c\x1b[F"))
   expect screen.replace("│", " ")
     .words()
@@ -501,7 +462,7 @@ test "p pins a slot or a break, and is undone and redone like any edit" {
 }
 
 test "a pin hides none of a slot's other marks, and isn't on the cards" {
-  var desk = Desk.with_all_wrong((80, 24))
+  var desk = Desk(all_wrong())
   unpinned = desk.press("j")
   expect desk.press("p") == unpinned.replace("\n 16:10 ✗!M81", "\n@16:10 ✗!M81")
   expect desk.press("").contains("@16:10 ✗!M81")
@@ -540,12 +501,6 @@ test "what a telescope avoids brings no warning, and can still be put there by h
   expect screen_after("lt\r\r\rnebula, galaxy\rhjL") == screen_after("jL")
 }
 
-fn Desk.with_plan(take plan: Plan) -> Desk {
-  Desk { app: App.new(plan), session: ui.Session.new((80, 24)) }
-}
-
-fn Desk.plan(self) -> Plan { copy (@app.planner else panic("there's no plan")).plan() }
-
 // The Dob's and the refractor's Orion Nebula clash, and the Dob has two clusters in a row.
 fn night_with_a_clash(refractor: Str = "Almach:45, Orion Nebula:30") -> Plan {
   var plan = short_night([
@@ -559,14 +514,14 @@ fn night_with_a_clash(refractor: Str = "Almach:45, Orion Nebula:30") -> Plan {
 }
 
 test "o doesn't make another lane's slot clash in order to gain variety" {
-  var desk = Desk.with_plan(night_with_a_clash())
+  var desk = Desk(night_with_a_clash())
   expect desk.press("").contains("7/7 approved 2 clashing")
   expect desk.press("o").contains("No better order was found.")
   expect desk.plan() == night_with_a_clash()
 }
 
 test "o on the lane that can end a clash does, and so does O" {
-  var desk = Desk.with_plan(night_with_a_clash())
+  var desk = Desk(night_with_a_clash())
   keys = each("llo", "O")
   screen = desk.press(keys)
   expect screen.contains("7/7 approved") and not screen.contains("clashing")
@@ -576,7 +531,7 @@ test "o on the lane that can end a clash does, and so does O" {
 }
 
 test "P trades objects between telescopes and says so, as one step that the selection follows" {
-  var desk = Desk.with_plan(short_night())
+  var desk = Desk(short_night())
   first = desk.press("")
   expect desk.press("O").contains("2/4 approved") and desk.plan() == short_night()
 
@@ -590,14 +545,13 @@ test "P trades objects between telescopes and says so, as one step that the sele
 }
 
 test "P can approve every slot on three telescopes" {
-  var desk =
-    Desk.with_plan(short_night(["Orion Nebula, Andromeda", "Saturn, Pleiades", "M81, Almach"]))
+  var desk = Desk(short_night(["Orion Nebula, Andromeda", "Saturn, Pleiades", "M81, Almach"]))
   expect desk.press("").contains("3/6 approved")
   expect desk.press("P").contains("3 slots changed telescope. Approvals went from 3 to 6.")
 }
 
 test "P works around a pin until it's taken out" {
-  var desk = Desk.with_plan(short_night())
+  var desk = Desk(short_night())
   screen = desk.press("pP")
   expect screen.contains("3/4 approved") and screen.contains("\n@19:00 ✗ Orion Nebula")
   expect screen.contains("\n 19:15 ✓ Saturn")
@@ -620,7 +574,7 @@ test "after P, the selection is on its own slot and not one like it, or still in
     (["Orion Nebula, Andromeda", ""], "l", 1, 0),
   )
 
-  var desk = Desk.with_plan(short_night(lanes))
+  var desk = Desk(short_night(lanes))
   expect desk.press("{keys}P").contains("1 slot changed telescope.")
   expect desk.app.planner?.cursor == Place { lane, row }
 }
@@ -705,8 +659,7 @@ test "a gap of one degree between obstacles is open sky, and Polaris can sit in 
 }
 
 test "an empty skyline in a file hides nothing above the horizon, and the form asks for one" {
-  json = hilltop_json_with("all 10, oaks 60-130 35, library 250-300 20", "")
-  var desk = Desk.with_plan(Plan.from_json(json))
+  var desk = Desk(hilltop_with("all 10, oaks 60-130 35, library 250-300 20", ""))
   expect desk.press("").contains("16/16 approved")
   expect desk.press("t\x13").contains("Skyline is needed.")
 }
