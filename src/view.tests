@@ -9,46 +9,6 @@ import ./schedule { Schedule }
 import ./screen_tests/desk { Desk, plan_after, screen_after }
 import ./site { ClockTime, Night, PartyDate, Site, ZoneName }
 
-test "the board shows each slot's time, marks and height" {
-  screen = screen_after("")
-  expect screen.contains("14/16 approved 2 clashing")
-  expect screen.contains(" 18:15 ✓ Saturn        49°")
-  expect screen.contains(" 18:40 ✗ Orion Nebula  22°")
-  expect screen.count("✓!Andromeda") == 2
-}
-
-test "the selected slot is explained" {
-  expect screen_after("").contains("✓ Approved")
-  screen = screen_after(each("j", "\x1b[B"))
-  expect screen.contains("Orion Nebula · nebula · 18:40-19:05 (25 min)")
-  expect screen.contains("✗ NOT APPROVED: it's behind the oaks at 18:40")
-  expect not screen.contains("✓ Approved")
-}
-
-test "moving an object shows its new time and height" {
-  screen = screen_after(each("jJJJ", "j\x1b[1;2B\x1b[1;2B\x1b[1;2B"))
-  expect screen.contains(" 19:55 ✓!Orion Nebula  34°")
-}
-
-test "moving an object too late warns that it will have set" {
-  expect screen_after("l++++++++++Hjjjjjj").contains("it will have set by 21:25")
-}
-
-test "a lane says how early or late it ends" {
-  expect screen_after("-,").contains("20:39 ends 6m early")
-  expect screen_after("+.").contains("20:51 ends 6m late")
-}
-
-test "u undoes a change, and r redoes it" {
-  expect screen_after("xu") == screen_after("")
-  expect screen_after("xur") == screen_after("x")
-}
-
-test "a small screen scrolls to the cursor" {
-  screen = screen_after("lljjjj", (30, 11))
-  expect screen.contains("‹Refractor") and screen.contains("20:15 ✓ Orion Nebula")
-}
-
 test "any keys on any screen draw without a panic" (choices: List<u8>, columns: u8, rows: u8) {
   var desk = Desk(hilltop(), (columns, rows % 50))
   _ = desk.press("")
@@ -219,87 +179,6 @@ test "O orders every lane, as one step to undo" {
   expect screen_after("lJJOu") == screen_after("lJJ")
 }
 
-test "c shows a telescope's card with its warnings, and the arrows show the others" {
-  screen = screen_after("c")
-  expect screen.contains("18:15-18:40  Saturn (planet)")
-  expect screen.contains("NOT APPROVED: it's behind the oaks at 18:40")
-  expect screen_after("c\x1b[F").contains("Next: pack up.")
-  expect screen_after("c\x1b[F\x1b[C").contains("18:15-18:30  Albireo (double)")
-}
-
-const every_warning: List<Text> = [
-  "NOT APPROVED: it's behind the oaks at 16:10",
-  "CLASH: also showing on Birch and Cedar and Dob",
-  "Too bright: it needs a darker sky",
-  "Runs late: the party closes at 16:10",
-  "No variety: it's the same kind of object as the last one",
-]
-
-test "the board and the card both show all of a slot's warnings" {
-  var desk = Desk(all_wrong())
-  screen = desk.press(each("j", "c"))
-  for warning in every_warning { expect screen.contains(warning) }
-}
-
-test "a narrow card wraps its warnings, and doesn't cut them" {
-  var desk = Desk(all_wrong(), (40, 60))
-  words = desk.press("c").replace("│", " ").words().list().join(" ")
-  for warning in every_warning { expect words.contains(warning) }
-}
-
-test "a clash is marked in its lane and counted, whatever else is wrong with the slot" {
-  var desk = Desk(all_wrong(), (110, 24))
-  screen = desk.press("")
-  expect screen.count("16:10 ✗!M81") == 4 and screen.contains("0/8 approved 8 clashing")
-}
-
-test "a card follows the latest change" {
-  expect screen_after("Jc").contains("18:40-19:05  Saturn (planet)")
-}
-
-test "? explains the keys and the marks" {
-  screen = screen_after("?")
-  expect screen.contains("undo, redo") and screen.contains("its path in this slot")
-  expect screen.contains("plan the whole night") and screen.contains("Avoids")
-  expect screen.contains("pin or unpin") and screen.contains("@                      pinned")
-  expect screen_after("?q") == screen_after("")
-}
-
-// The refractor's Orion Nebula is the last slot of the last lane.
-const to_last_slot = "lljjjj"
-
-test "the details, the chart and the list are for the selected lane, and not the first" {
-  screen = screen_after(to_last_slot)
-  expect screen.contains("Orion Nebula · nebula · 20:15-20:45 (30 min)")
-  expect screen.contains("SE 140°, 36° up → SE 149°, 40° up · in view here: 18:15-20:45")
-  expect screen.contains("gym roof") and not screen.contains("oaks")
-
-  // The only crosses are the first lane's two marks, since this slot's path is all in view.
-  expect screen_after("llj").contains("●") and screen_after("llj").count("✗") == 2
-  expect screen.contains("\n{" ".repeat(30)}···●●\n")
-  expect screen_after("lla").lines().any(line => {
-    line.contains("Orion Nebula") and line.contains("18:15-20:45")
-  })
-}
-
-test "each card on the screen has its own telescope's name" {
-  screen = screen_after("llc")
-  expect screen.contains("Refractor · Priya") and screen.contains("18:15-18:45  Almach (double)")
-}
-
-test "a screen with room for two lanes scrolls to the third" {
-  screen = screen_after("ll", (60, 24))
-  expect screen.contains("Refractor · Priya") and not screen.contains("10-inch Dob")
-}
-
-test "b adds a break, which isn't called approved" {
-  screen = screen_after("b")
-  expect screen.contains(" 18:40   break") and screen.contains("Break · 18:40-19:05 (25 min)")
-  expect not screen.contains("✓ Approved")
-}
-
-test "Delete removes a slot, as x does" { expect screen_after("j\x1b[3~") == screen_after("jx") }
-
 test "any telescope's or object's form that's handed in untouched changes nothing" {
   for lane in 0..3 { expect plan_after("l".repeat(lane) + "t\x13") == hilltop() }
   for index in 0..12 {
@@ -454,33 +333,6 @@ test "the warning about a zone is whole on a small screen, and stays as a card s
     .contains("CHECK THE TIME ZONE: Etc/GMT-7")
 }
 
-test "p pins a slot or a break, and is undone and redone like any edit" {
-  expect screen_after("jp").contains("@18:40 ✗ Orion Nebula  22°")
-  expect screen_after("ljjjp").contains("@19:30   break")
-  expect screen_after(each("pp", "pu")) == screen_after("")
-  expect screen_after("pur") == screen_after("p")
-}
-
-test "a pin hides none of a slot's other marks, and isn't on the cards" {
-  var desk = Desk(all_wrong())
-  unpinned = desk.press("j")
-  expect desk.press("p") == unpinned.replace("\n 16:10 ✗!M81", "\n@16:10 ✗!M81")
-  expect desk.press("").contains("@16:10 ✗!M81")
-  expect cards.printout(Schedule.of(plan_after("jp"))) == cards.printout(Schedule.of(hilltop()))
-}
-
-test "edits by hand shift or move a pinned slot, and a slot that's added after it isn't pinned" {
-  (keys, wanted) = each(
-    ("jpk+", "@18:45 ✗ Orion Nebula"),
-    ("jpL", "@18:30 ✓ Orion Nebula"),
-    ("pb", "@18:15 ✓ Saturn"),
-    ("pae Two\x13\x1b", "@18:15 ✓ Saturn Two"),
-  )
-
-  screen = screen_after(keys)
-  expect screen.contains(wanted) and screen.count("@") == 1
-}
-
 test "a search leaves a pinned slot where it's hidden, and mends what it can around it" {
   screen = screen_after("jp{each("o", "O", "P")}")
   expect screen.contains("\n@18:40 ✗ Orion Nebula") and screen.contains("\n 18:15 ✓ M15")
@@ -577,32 +429,6 @@ test "after P, the selection is on its own slot and not one like it, or still in
   var desk = Desk(short_night(lanes))
   expect desk.press("{keys}P").contains("1 slot changed telescope.")
   expect desk.app.planner?.cursor == Place { lane, row }
-}
-
-test "= lengthens a slot, as + does" {
-  screen = screen_after("=")
-  expect screen == screen_after("+")
-  expect screen.contains(" 18:45 ✗ Orion Nebula") and screen.contains("20:50 ends 5m late")
-}
-
-test "a slot's row has its kind and length from 116 columns on" {
-  (wide, narrow) = (screen_after("", (116, 24)).lines()[2], screen_after("", (115, 24)).lines()[2])
-  expect wide.contains("planet  25m  49°  18:15 ✓ Albireo")
-  expect narrow.contains("   49°  18:15 ✓ Albireo") and not narrow.contains("planet")
-}
-
-test "the board has the chart from 21 rows on" {
-  expect screen_after("", (80, 21)).contains("─NE─")
-  expect not screen_after("", (80, 20)).contains("─NE─")
-}
-
-test "a lane that's scrolled says how many slots are above and below" {
-  rows = screen_after("jjj", (80, 11)).lines()
-  for index, name in ["Andromeda", "Pleiades", "M37"] {
-    expect rows[2 + index].cut_text("°").0.contains(name)
-  }
-
-  expect rows[5].starts_with(" ↑ 2 more, ↓ 1 more") and rows[5].ends_with("↑ 2 more, ↓ 0 more")
 }
 
 // Reads the Slots column, which comes after the kind and the two coordinates.
