@@ -6,6 +6,9 @@ import /src/plan { Plan }
 import /src/samples { hilltop }
 import /src/view
 
+// Fills in the first form of a new plan.
+pub const site_keys = "Beach\r33.87 S\r151.21 E\rsydney\r2027-06-05\r18:00\r21:00\r"
+
 // The program on a screen with no terminal.
 pub data Desk { app: App, session: ui.Session }
 
