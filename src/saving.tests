@@ -1,32 +1,11 @@
 // These tests run whole copies of the program on a simulated machine, which can fail.
-import extra/tui
 import server/scenarios {
   HostProcess, becomes_true, main_host, read_file, read_file_bytes, remove_file, start_command,
   wait, write_file,
 }
-import ./main
+import ./machine { on_a_machine, open_plan, screen }
 import ./plan { Place, Plan, Slot }
 import ./samples { hilltop, hilltop_json, hilltop_json_with }
-
-fn on_a_machine(story: fn()) {
-  scenarios.run(main.main, autostart: false, settings: ["HOME=/home/ann"], () => {
-    write_file("/home/ann/.profile", "")
-    write_file("plan.json", hilltop_json)
-    story()
-  })
-}
-
-fn screen(app: HostProcess) -> Text {
-  var pane = tui.Pane.new(80, 24, 0)
-  _ = pane.push(app.terminal_output().bytes)
-  pane.frame(0).text()
-}
-
-fn open_plan() -> HostProcess {
-  app = start_command("plan.json", has_terminal: true)
-  expect becomes_true(1s, () => screen(app).contains("Hilltop Park"))
-  app
-}
 
 fn first_slot_minutes() -> Int {
   Plan.from_json(
@@ -530,30 +509,6 @@ test "whatever fails, the copy has the old plan or the new one, and only the new
     is_promised = app.terminal_output().contains("lineup: Rescue copy:")
     minutes = first_rescued_slot(name).minutes
     expect minutes == 35 or (minutes == 30 and not is_promised)
-  })
-}
-
-test "the screen says that it's searching until the result is there" with scenarios {
-  on_a_machine(() => {
-    app = open_plan()
-    app.type_text(each("o", "O", "P", "Oj", "jO"))
-    wait(1s)
-    expect screen(app).contains("16/16 approved") and not screen(app).contains("Searching")
-
-    (before, some(_)) = app.terminal_output().cut_text("Searching…") else panic("it didn't say so")
-    var pane = tui.Pane.new(80, 24, 0)
-    _ = pane.push("{before}Searching…")
-    during = pane.frame(0).text()
-    expect during.contains("14/16 approved") and during.lines()[23].trim() == "Searching…"
-  })
-}
-
-test "a search's key means nothing in a form" with scenarios {
-  on_a_machine(() => {
-    app = open_plan()
-    app.type_text("toO")
-    wait(1s)
-    expect screen(app).contains("DoboO") and not app.terminal_output().contains("Searching")
   })
 }
 

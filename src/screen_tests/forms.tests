@@ -1,4 +1,4 @@
-// What all the forms have in common. Each has its own fields tested with its feature.
+// What all the forms have in common. A form's own fields are tested with its feature.
 import /src/cards
 import /src/samples { hilltop }
 import /src/schedule { Schedule }
