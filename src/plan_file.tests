@@ -1,12 +1,5 @@
-import system { FakeDisk }
 import ./plan { Minutes, Place }
-import ./samples { hilltop, hilltop_json }
-
-fn disk_with_plan() -> FakeDisk {
-  var disk = FakeDisk.new()
-  disk.files["plan.json"] = copy hilltop_json
-  disk
-}
+import ./samples { disk_with_plan, hilltop, hilltop_json }
 
 with Fs, Disk, FileInfo, FileControl = disk_with_plan()
 

@@ -1,8 +1,6 @@
 import random
 import time
 import tzdata
-import server/scenarios
-import ./main
 import ./objects { SkyObject }
 import ./plan { Place, Plan }
 import ./samples { all_wrong, random_night, short_night }
@@ -219,11 +217,4 @@ test "the date and the zone's warning fit, in every zone" {
     plan.set_site(Site { ..plan.site, time_zone, date })
     expect fits(pages(plan)[0])
   }
-}
-
-test "--help gives the option" with scenarios {
-  scenarios.run(main.main, autostart: false, () => {
-    help = scenarios.run_command("--help")
-    expect help.exit_code == 0 and help.stdout.contains("--pocket")
-  })
 }

@@ -1,5 +1,6 @@
 // Plans for tests to start from.
 import random
+import system { FakeDisk }
 import ./objects { Kind, SkyObject }
 import ./plan { Place, Plan, Slot, Telescope }
 import ./schedule { Schedule }
@@ -26,6 +27,13 @@ pub fn hilltop_with(before: Str, after: Str) -> Plan {
 
 pub fn schedule_with(before: Str, after: Str) -> Schedule {
   Schedule.of(hilltop_with(before, after))
+}
+
+// A disk with the sample in plan.json.
+pub fn disk_with_plan() -> FakeDisk {
+  var disk = FakeDisk.new()
+  disk.files["plan.json"] = copy hilltop_json
+  disk
 }
 
 // Four telescopes under tall trees show Andromeda and then M81, in a ten-minute party before
