@@ -1,13 +1,9 @@
 import ./plan { Place }
-import ./samples { all_wrong, hilltop, schedule_with }
-
-fn pages(schedule: Schedule) -> List<Text> {
-  printout(schedule).split('\x0c').map(page => copy page)
-}
+import ./samples { all_wrong, hilltop, hilltop_with, pages }
 
 // The positions were worked out separately, by rotating each object's direction with matrices.
 test "a card says when, where to point and what comes next" {
-  expect pages(Schedule.of(hilltop()))[1].starts_with("""
+  expect pages(printout, hilltop())[1].starts_with("""
     8-inch SCT · Tomás
     Hilltop Park · Sat 9 Jan 2027, 18:15-20:45 MST
     Bearings are clockwise from true north. A fist at arm's length is about 10°.
@@ -24,13 +20,13 @@ test "a card says when, where to point and what comes next" {
 }
 
 test "a card has its breaks, and says when to pack up" {
-  page = pages(Schedule.of(hilltop()))[1]
+  page = pages(printout, hilltop())[1]
   expect page.contains("Next: a break at 19:30.\n\n19:30-19:45  Break\n")
   expect page.ends_with("Next: pack up.\n\n")
 }
 
 test "each warning is printed under its slot, and a clash on both cards" {
-  printed = pages(Schedule.of(hilltop()))
+  printed = pages(printout, hilltop())
   expect printed.size == 3
   expect printed[0].contains(
     "Nebula (nebula)\n             NOT APPROVED: it's behind the oaks at 18:40\n"
@@ -42,7 +38,7 @@ test "each warning is printed under its slot, and a clash on both cards" {
 }
 
 test "a slot with everything wrong has all five warnings on its card, and still says where to point" {
-  expect pages(Schedule.of(all_wrong()))[3].ends_with("""
+  expect pages(printout, all_wrong())[3].ends_with("""
     16:10-16:20  M81 (galaxy)
                  NOT APPROVED: it's behind the oaks at 16:10
                  CLASH: also showing on Ash and Birch and Cedar
@@ -60,13 +56,14 @@ test "a slot with everything wrong has all five warnings on its card, and still 
 
 test "a long warning is printed whole" {
   name = "Very ".repeat(100) + "Large"
-  expect pages(schedule_with("8-inch SCT", name))[0].contains("CLASH: also showing on {name}\n")
+  expect pages(printout, hilltop_with("8-inch SCT", name))[0]
+    .contains("CLASH: also showing on {name}\n")
 }
 
 test "a telescope with no volunteer and an empty lane still gets a card" {
   var sample = all_wrong()
   for _ in 0..2 { sample.remove_slot(Place { lane: 1, row: 0 }) }
-  printed_card = pages(Schedule.of(sample))[1]
+  printed_card = pages(printout, sample)[1]
   expect printed_card.starts_with("Birch\n") and printed_card.contains("Nothing is lined up yet.")
 }
 
@@ -75,6 +72,6 @@ test "a volunteer is never told to point up at something that has set" {
 }
 
 test "a name can't send commands to the terminal or the printer" {
-  printed = pages(schedule_with("Maya", `Ma\u001b[2J\fya`))
+  printed = pages(printout, hilltop_with("Maya", `Ma\u001b[2J\fya`))
   expect printed.size == 3 and not printed[0].contains("\x1b")
 }

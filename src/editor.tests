@@ -4,7 +4,9 @@ import system { FakeEnv, FakeLog, FakeStdin, FakeStdout }
 import unix { FakeTerminal }
 import ./main
 import ./plan { Plan }
-import ./samples { disk_with_plan, hilltop, hilltop_json, hilltop_json_with, short_night }
+import ./samples {
+  disk_with_plan, first_slot_minutes, hilltop, hilltop_json, hilltop_json_with, short_night,
+}
 
 with Env = FakeEnv { vars: Map(), arguments: ["plan.json"] },
   Fs, Disk = disk_with_plan(),
@@ -45,7 +47,7 @@ test "a file whose zone doesn't fit still opens and saves" {
   run_as_written()
   Fs.files["plan.json"] = hilltop_json_with("America/Denver", "Etc/GMT-7")
   Stdin.after(1s, "+q")
-  expect main.main() == 0 and first_slot_minutes() == 30
+  expect main.main() == 0 and first_slot_minutes(Fs.files["plan.json"]) == 30
   expect Fs.files["plan.json"].contains("Etc/GMT-7")
 }
 
@@ -58,12 +60,8 @@ test "a file with a digit in an obstacle's name still prints, opens and saves" {
 
   _ = Env.arguments.pop()
   Stdin.after(1s, "+q")
-  expect main.main() == 0 and first_slot_minutes() == 30
+  expect main.main() == 0 and first_slot_minutes(Fs.files["plan.json"]) == 30
   expect Fs.files["plan.json"].contains(`"all 10, building 2 60-130 35, library 250-300 20"`)
-}
-
-fn first_slot_minutes() -> Int {
-  Plan.from_json(Fs.files["plan.json"]).telescopes[0].slots[0].minutes
 }
 
 test "the last change is saved, however the program is stopped" {
@@ -76,7 +74,7 @@ test "the last change is saved, however the program is stopped" {
   }
 
   _ = main.main()
-  expect first_slot_minutes() == 30
+  expect first_slot_minutes(Fs.files["plan.json"]) == 30
 }
 
 test "looking at a plan doesn't rewrite its file" {
@@ -91,7 +89,8 @@ test "a plan that can't be saved is flagged, and printed at the end" {
   Stdin.after(1s, "+")
   Stdin.after(2s, "q")
   expect main.main() == 1 and Stdout.out.contains("NOT SAVED")
-  expect Stdout.out.contains(`"right_ascension": "00h36m00s"`) and first_slot_minutes() == 25
+  expect Stdout.out.contains(`"right_ascension": "00h36m00s"`)
+    and first_slot_minutes(Fs.files["plan.json"]) == 25
 }
 
 test "the last change is saved even if the terminal can't be put back" {
@@ -101,7 +100,7 @@ test "the last change is saved even if the terminal can't be put back" {
   Stdin.after(1s, "+")
   Stdin.after(1010ms, "q")
   _ = main.main()
-  expect first_slot_minutes() == 30
+  expect first_slot_minutes(Fs.files["plan.json"]) == 30
 }
 
 test "a file that may not be read isn't taken for a new plan" {

@@ -3,12 +3,8 @@ import time
 import tzdata
 import ./objects { SkyObject }
 import ./plan { Place, Plan }
-import ./samples { all_wrong, random_night, short_night }
+import ./samples { all_wrong, pages, random_night, short_night }
 import ./site { ClockTime, Site }
-
-fn pages(plan: Plan) -> List<Text> {
-  printout(Schedule.of(plan)).split('\x0c').map(page => copy page)
-}
 
 // Runs of spaces count as one.
 fn squeezed(page: Str) -> List<Text> { page.lines().map(line => line.words().list().join(" ")) }
@@ -45,7 +41,7 @@ test "a pocket card has a line for each slot, and says when to pack up" {
 
 test "a break has a line, and an empty lane with no volunteer still gets a card" {
   plan = with_names(short_night(["Saturn:10, -:5, Andromeda:10", ""]), 1, "8-inch SCT", "")
-  printed = pages(plan)
+  printed = pages(printout, plan)
   expect squeezed(printed[0])[2..] == [
     "19:00 Saturn SW 217° 45° up",
     "19:10 break",
@@ -59,7 +55,7 @@ test "a lane runs past midnight, and a lone card has no form feed" {
   var plan = short_night(["Pleiades, M81"])
   (opens, closes) = (ClockTime { hour: 23, minute: 45 }, ClockTime { hour: 0, minute: 15 })
   plan.set_site(Site { ..plan.site, opens, closes })
-  expect pages(plan).map(page => squeezed(page)) == [
+  expect pages(printout, plan).map(page => squeezed(page)) == [
     [
       "10-inch Dob · Maya",
       "Sat 9 Jan 2027, 23:45-00:15 MST",
@@ -76,12 +72,13 @@ test "a name is cut short only if it doesn't fit" {
     ("The Andromeda Galaxy", "The Andromeda Galaxy"),
     ("The Andromeda Galaxy!", "The Andromeda Galax…"),
   )
-  expect pages(with_andromeda_as(two_lanes(), name))[0].lines()[3] == "19:15 {shown} W 283° 70° up"
+  expect pages(printout, with_andromeda_as(two_lanes(), name))[0].lines()[3]
+    == "19:15 {shown} W 283° 70° up"
 }
 
 test "a wide character counts as two columns" {
   stars = "星".repeat(30)
-  page = pages(with_names(with_andromeda_as(two_lanes(), stars), 0, stars, "Maya"))[0]
+  page = pages(printout, with_names(with_andromeda_as(two_lanes(), stars), 0, stars, "Maya"))[0]
   expect fits(page) and page.lines()[0] == "{"星".repeat(16)}… · Maya"
   expect page.lines()[3] == "19:15 {"星".repeat(9)}…  W 283° 70° up"
 }
@@ -95,7 +92,7 @@ test "a telescope and its volunteer share the first line" {
     ("T".repeat(3), "Maya".repeat(9), "TTT · {"Maya".repeat(8)}M…"),
     ("T".repeat(50), "Maya".repeat(9), "{"T".repeat(17)}… · {"Maya".repeat(4)}Ma…"),
   )
-  expect pages(with_names(two_lanes(), 0, name, volunteer))[0].lines()[0] == shown
+  expect pages(printout, with_names(two_lanes(), 0, name, volunteer))[0].lines()[0] == shown
 }
 
 test "a volunteer is never told to point up at something that has set" {
@@ -104,7 +101,7 @@ test "a volunteer is never told to point up at something that has set" {
 
 test "a name can't add a line or a page, or send commands to the terminal" {
   name = "A\x1b[2J\x0c\n\tB".repeat(9)
-  printed = pages(with_names(with_andromeda_as(two_lanes(), name), 0, name, name))
+  printed = pages(printout, with_names(with_andromeda_as(two_lanes(), name), 0, name, name))
   expect printed.size == 2 and printed[0].lines().size == 5
   expect fits(printed[0]) and not printed[0].contains("\x1b")
 }
@@ -112,11 +109,11 @@ test "a name can't add a line or a page, or send commands to the terminal" {
 test "a pin isn't on a pocket card" {
   var pinned = two_lanes()
   pinned.toggle_pin(Place { lane: 0, row: 0 })
-  expect pages(pinned) == pages(two_lanes())
+  expect pages(printout, pinned) == pages(printout, two_lanes())
 }
 
 test "a slot's warnings are under its line, in the full card's words" {
-  expect pages(all_wrong())[3].ends_with("""
+  expect pages(printout, all_wrong())[3].ends_with("""
     16:10 M81                    N 8° 20° up
           NOT APPROVED: it's behind the oaks
           at 16:10
@@ -134,14 +131,14 @@ test "a slot's warnings are under its line, in the full card's words" {
 
 test "a name that's wider than the card is whole in a warning" {
   plan = with_names(short_night(["Andromeda", "Andromeda"]), 1, "星".repeat(30), "")
-  expect squeezed(pages(plan)[0])[3..]
+  expect squeezed(pages(printout, plan)[0])[3..]
     == ["CLASH: also showing on", "星".repeat(17), "星".repeat(13), "19:15 pack up"]
 }
 
 test "a zone that doesn't fit is under the date on every card, even an empty one" {
   var plan = short_night(["Saturn", ""])
   plan.set_site(Site { ..plan.site, time_zone: "Etc/GMT-7" })
-  expect pages(plan)[each(0, 1)].lines()[2..4]
+  expect pages(printout, plan)[each(0, 1)].lines()[2..4]
     == ["CHECK THE TIME ZONE: Etc/GMT-7 doesn't", "fit the longitude"]
 }
 
@@ -170,10 +167,9 @@ fn shortened(full_card: Str) -> Text {
 test "a pocket card has the full card's slots, starts, directions and warnings" (seed: Int) {
   var rng = random.new(seed)
   plan = random_night(1 + rng.below(4), rng.below(30), edit rng)
-  full_cards = cards.printout(Schedule.of(plan))
-  expect pages(plan).all(page => fits(page))
-  expect pages(plan).map(page => squeezed(page)[2..].join(" "))
-    == full_cards.split('\x0c').map(page => shortened(page))
+  expect pages(printout, plan).all(page => fits(page))
+  expect pages(printout, plan).map(page => squeezed(page)[2..].join(" "))
+    == pages(cards.printout, plan).map(page => shortened(page))
 }
 
 // Text whose width is easy to get wrong.
@@ -200,13 +196,14 @@ test "no line is wider than 40 columns, whatever the names" (
 ) {
   name = runs.map(((scrap, count)) => scrap.text.repeat(count)).join("") + "x"
   plan = with_names(with_andromeda_as(all_wrong(), name), 0, name, volunteer)
-  printed = pages(with_names(plan, 1, "Birch", name))
+  printed = pages(printout, with_names(plan, 1, "Birch", name))
   expect printed.size == 4 and printed.all(page => fits(page))
   expect printed.all(page => page.contains("\n16:00 ") and page.contains(" E 78° 73° up\n"))
 }
 
 test "a single character that's wider than the card doesn't widen it" {
-  expect pages(with_names(all_wrong(), 0, "\u{1100}".repeat(30), "")).all(page => fits(page))
+  expect pages(printout, with_names(all_wrong(), 0, "\u{1100}".repeat(30), ""))
+    .all(page => fits(page))
 }
 
 test "the date and the zone's warning fit, in every zone" {
@@ -215,6 +212,6 @@ test "the date and the zone's warning fit, in every zone" {
     each(time.Date { year: 1900, month: 9, day: 26 }, time.Date { year: 2027, month: 9, day: 29 })
   for time_zone in tzdata.names() {
     plan.set_site(Site { ..plan.site, time_zone, date })
-    expect fits(pages(plan)[0])
+    expect fits(pages(printout, plan)[0])
   }
 }

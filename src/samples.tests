@@ -1,4 +1,4 @@
-// Plans for tests to start from.
+// Plans for tests to start from, and ways to read back their files and cards.
 import random
 import system { FakeDisk }
 import ./objects { Kind, SkyObject }
@@ -119,4 +119,13 @@ pub fn random_night(lanes: Size, slots: Size, edit rng: random.Rng) -> Plan {
   }
 
   plan
+}
+
+pub fn first_slot_minutes(file: [u8]?) -> Int {
+  Plan.from_json(file else panic("the file is gone")).telescopes[0].slots[0].minutes
+}
+
+// Prints the full cards or the pocket ones, and returns each telescope's.
+pub fn pages(printout: fn(Schedule) -> Text, plan: Plan) -> List<Text> {
+  printout(Schedule.of(plan)).split('\x0c').map(page => copy page)
 }

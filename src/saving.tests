@@ -5,13 +5,9 @@ import server/scenarios {
 }
 import ./machine { on_a_machine, open_plan, screen }
 import ./plan { Place, Plan, Slot }
-import ./samples { hilltop, hilltop_json, hilltop_json_with }
+import ./samples { first_slot_minutes, hilltop, hilltop_json, hilltop_json_with }
 
-fn first_slot_minutes() -> Int {
-  Plan.from_json(
-    read_file("plan.json") else panic("the file is gone")
-  ).telescopes[0].slots[0].minutes
-}
+fn plan_on_disk() -> List<u8>? { read_file_bytes("plan.json") }
 
 test "a change survives a kill a moment later" with scenarios {
   on_a_machine(() => {
@@ -19,7 +15,7 @@ test "a change survives a kill a moment later" with scenarios {
     app.type_text("+")
     wait(1s)
     app.signal(:kill)
-    expect first_slot_minutes() == 30
+    expect first_slot_minutes(plan_on_disk()) == 30
   })
 }
 
@@ -29,7 +25,7 @@ test "a change is saved within half a second, whenever it's made" with scenarios
     wait(100ms * each(0..12))
     app.type_text("+")
     wait(500ms)
-    expect first_slot_minutes() == 30
+    expect first_slot_minutes(plan_on_disk()) == 30
   })
 }
 
@@ -40,7 +36,7 @@ test "a change that's made just before ordering survives a stop" with scenarios 
     app.type_text("+O")
     wait(50ms)
     app.signal(:kill)
-    expect first_slot_minutes() == 30
+    expect first_slot_minutes(plan_on_disk()) == 30
   })
 }
 
@@ -71,7 +67,7 @@ test "changes are saved while the keys keep coming" with scenarios {
 
     // The changes of the last half second may be lost.
     app.signal(:kill)
-    expect 40 <= first_slot_minutes() <= 45
+    expect 40 <= first_slot_minutes(plan_on_disk()) <= 45
   })
 }
 
@@ -81,11 +77,11 @@ test "a full disk is flagged, and the plan is saved once there's room" with scen
     main_host().edit_disk(disk => disk.free_bytes = 0)
     app.type_text("+")
     wait(1s)
-    expect screen(app).contains("NOT SAVED") and first_slot_minutes() == 25
+    expect screen(app).contains("NOT SAVED") and first_slot_minutes(plan_on_disk()) == 25
 
     main_host().edit_disk(disk => disk.free_bytes = 1_000_000)
     wait(1s)
-    expect not screen(app).contains("NOT SAVED") and first_slot_minutes() == 30
+    expect not screen(app).contains("NOT SAVED") and first_slot_minutes(plan_on_disk()) == 30
   })
 }
 
@@ -139,8 +135,13 @@ test "of two copies that change one file at once, one saves and the other says t
     second.type_text("-")
     wait(2s)
 
-    (winner, loser) = if first_slot_minutes() == 30 { (first, second) } else { (second, first) }
-    expect first_slot_minutes() is 30 | 20
+    (winner, loser) = if first_slot_minutes(plan_on_disk()) == 30 {
+      (first, second)
+    } else {
+      (second, first)
+    }
+
+    expect first_slot_minutes(plan_on_disk()) is 30 | 20
     expect screen(loser).contains("NOT SAVED") and not screen(winner).contains("NOT SAVED")
   })
 }
@@ -153,7 +154,8 @@ test "whatever fails, the file has the old plan or the new one" with scenarios {
       app.wait_for_exit(10m)
     })
 
-    expect first_slot_minutes() == 30 or (first_slot_minutes() == 25 and exit_code != 0)
+    expect first_slot_minutes(plan_on_disk()) == 30
+      or (first_slot_minutes(plan_on_disk()) == 25 and exit_code != 0)
   })
 }
 
@@ -174,7 +176,7 @@ fn rescued_plan(name: Str) -> Plan {
 fn edit_a_removed_file() -> HostProcess {
   app = open_plan()
   app.type_text("+")
-  expect becomes_true(1s, () => first_slot_minutes() == 30)
+  expect becomes_true(1s, () => first_slot_minutes(plan_on_disk()) == 30)
   remove_file("plan.json")
   app.type_text("jJ")
   wait(2s)
@@ -255,7 +257,7 @@ test "of four runs on one file, each that has a change it can't save names a cop
     apps = [first, second, third, fourth]
     for app in apps { app.type_text("q") }
     expect apps.map(app => app.wait_for_exit(10s)) == [some(0), 1, 1, 1]
-    expect first_slot_minutes() == 30 and rescue_copies().size == 2
+    expect first_slot_minutes(plan_on_disk()) == 30 and rescue_copies().size == 2
 
     named = apps.map(app => {
       message = app.terminal_output().cut_text("printed above").1 else ""
@@ -285,7 +287,7 @@ test "once the plan is saved again, this run's copy goes and an earlier run's st
     main_host().edit_disk(disk => disk.denied = [])
     wait(1s)
     expect not screen(app).contains("NOT SAVED") and not screen(app).contains("escue")
-    expect first_slot_minutes() == 30 and rescue_copies() == [earlier]
+    expect first_slot_minutes(plan_on_disk()) == 30 and rescue_copies() == [earlier]
     expect read_file("{rescue_folder}/{earlier}") == contents
   })
 }

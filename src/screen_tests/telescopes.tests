@@ -1,7 +1,7 @@
 // Adding, changing and removing a telescope, with its skyline and what it avoids.
 import /src/plan { Telescope }
 import /src/pocket
-import /src/samples { hilltop, hilltop_with }
+import /src/samples { hilltop, hilltop_with, pages }
 import /src/schedule { Schedule }
 import ./desk { Desk, plan_after, screen_after, site_keys }
 
@@ -81,7 +81,7 @@ test "a gap of one degree between obstacles is open sky, and Polaris can sit in 
   _ = desk.press("s\r\r\r\r\r\x1522:00\r\x1523:00\r")
   _ = desk.press("t\r\r\x15oaks {oaks} 50, pines 0-90 50\x13xxxxxx")
   _ = desk.press("anPolaris\rstar\r2 31 49\r+89 15 51\x13\r+++++++++")
-  card = pocket.printout(Schedule.of(desk.plan())).cut('\x0c').0
+  card = pages(pocket.printout, desk.plan())[0]
   expect card.words().list().join(" ").ends_with("22:00 Polaris {ending}")
 }
 

@@ -6,7 +6,7 @@ import /src/app { App }
 import /src/cards
 import /src/forms { Form }
 import /src/plan { Plan }
-import /src/samples { hilltop, hilltop_with }
+import /src/samples { hilltop, hilltop_with, pages }
 import /src/schedule { Schedule }
 import /src/site { ClockTime, Night, PartyDate, Site, ZoneName }
 import ./desk { Desk, screen_after }
@@ -55,8 +55,7 @@ fn expect_told_unless(fits: Bool, site: Site) {
   plan.set_site(site)
   desk.app = App.new(plan)
   screens = ["", "c", "l", "l"].map(keys => desk.press(keys))
-  pages = cards.printout(Schedule.of(plan)).split('\x0c').map(page => copy page)
-  for shown in screens + pages {
+  for shown in screens + pages(cards.printout, plan) {
     head = shown.lines().first_items(4).join("\n")
     expect head.contains("CHECK THE TIME ZONE: {site.time_zone} ") == not fits
     expect shown.count("CHECK THE TIME ZONE") == if fits { 0 } else { 1 }
