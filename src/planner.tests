@@ -68,20 +68,32 @@ test "a new change can't be followed by a redo" {
   expect planner.lane_text(0).starts_with("18:15 Saturn, 18:45 Orion Nebula")
 }
 
-type Step = cursor(Direction) | carry(Direction) | lengthen(i8) | remove | add_break | pin
+type Edit =
+  | select(Direction)
+  | carry(Direction)
+  | lengthen(i8)
+  | remove
+  | add_break
+  | add_object
+  | remove_lane
+  | pin
 
-test "any changes can be undone and redone" (steps: List<Step>) {
-  var planner = Planner.new(hilltop())
-  for step in steps.first_items(20) {
-    match step {
-      :cursor(direction) => planner.move_cursor(direction)
-      :carry(direction) => planner.move_slot(direction)
-      :lengthen(minutes) => planner.lengthen_slot(minutes)
-      :remove => planner.remove_slot()
-      :add_break => planner.add_slot(none)
-      :pin => planner.toggle_pin()
-    }
+fn Planner.apply(edit self, step: Edit) {
+  match step {
+    :select(direction) => @move_cursor(direction)
+    :carry(direction) => @move_slot(direction)
+    :lengthen(minutes) => @lengthen_slot(minutes)
+    :remove => @remove_slot()
+    :add_break => @add_slot(none)
+    :add_object => @add_slot("M81")
+    :remove_lane => @remove_telescope()
+    :pin => @toggle_pin()
   }
+}
+
+test "any changes can be undone and redone" (steps: List<Edit>) {
+  var planner = Planner.new(hilltop())
+  for step in steps.first_items(20) { planner.apply(step) }
 
   edited = copy planner.plan()
   for _ in 0..20 { planner.undo() }
@@ -93,16 +105,6 @@ test "any changes can be undone and redone" (steps: List<Step>) {
 
 // The lanes as plain lists, written from README.md's table of keys.
 data Model { lanes: List<List<Slot>>, lane: Int = 0, row: Int = 0 }
-
-type Edit =
-  | select(Direction)
-  | carry(Direction)
-  | lengthen(i8)
-  | remove
-  | add_break
-  | add_object
-  | remove_lane
-  | pin
 
 fn Model.apply(edit self, step: Edit) {
   if @lanes.is_empty() { return }
@@ -146,19 +148,6 @@ fn Model.carry(edit self, direction: Direction) {
       (@lane, @row) = (to, min(@row, @lanes[to].size))
       @lanes[to].insert(@row, carried)
     }
-  }
-}
-
-fn Planner.apply(edit self, step: Edit) {
-  match step {
-    :select(direction) => @move_cursor(direction)
-    :carry(direction) => @move_slot(direction)
-    :lengthen(minutes) => @lengthen_slot(minutes)
-    :remove => @remove_slot()
-    :add_break => @add_slot(none)
-    :add_object => @add_slot("M81")
-    :remove_lane => @remove_telescope()
-    :pin => @toggle_pin()
   }
 }
 
