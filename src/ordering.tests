@@ -1,7 +1,7 @@
 import random
 import ./lane_annealing { best_order }
 import ./plan { Place, Plan, Slot, Telescope }
-import ./samples { hilltop, hilltop_json_with, short_night }
+import ./samples { hilltop, hilltop_with, short_night, with_lane }
 import ./site { ClockTime, Site }
 import ./skyline { Skyline }
 
@@ -38,19 +38,14 @@ fn fewest_faults(sample: Plan, lane: Size, row: Size) -> List<Int> {
   results.sorted()[0]
 }
 
-// Adds a fourth telescope, whose slots are each an object's position and a length.
-fn with_lane(skyline: Str, picks: [(Int, Int)]) -> Plan {
-  var sample = hilltop()
-  sample.add_telescope(Telescope { name: "Fourth", skyline: Skyline.parse(skyline) })
-  for row, (index, minutes) in picks {
-    sample.insert_slot(
-      Place { lane: 3, row },
-      Slot { object: sample.objects.get(index)?.name, minutes },
-    )
-  }
-
-  sample
+// The sample with a fourth telescope. Each slot is written as in "Saturn:20", or "-:5" for a break.
+fn with_fourth_lane(skyline: Str, slots: [Text]) -> Plan {
+  fourth = Telescope { name: "Fourth", skyline: Skyline.parse(skyline) }
+  with_lane(hilltop(), fourth, slots.join(","))
 }
+
+// The name of each of the sample's objects, and a break.
+fn slot_names() -> List<Text> { hilltop().objects.map(object => "{object.name}") + ["-"] }
 
 test "what's setting goes early, what's rising goes late, and the kinds alternate" {
   expect faults_in(hilltop(), 0) == [2, 2, 0, 1]
@@ -63,9 +58,10 @@ test "what's setting goes early, what's rising goes late, and the kinds alternat
 test "a lane with no faults is left alone" { expect ordered(hilltop(), 2) == hilltop() }
 
 test "a short lane gets the best of all its orders" (picks: [(u8, u8); 4], from: u8, top: u8) {
-  sample = with_lane(
+  names = slot_names()
+  sample = with_fourth_lane(
     "all 10, {from}-{Int(from) + 90} {top % 60}",
-    picks.map(((index, minutes)) => (Int(index % 13), Int(minutes % 50) + 5)),
+    picks.map(((index, minutes)) => "{names[index % names.size]}:{minutes % 50 + 5}"),
   )
 
   expect faults_in(ordered(sample, 3), 3) == fewest_faults(sample, 3, 0)
@@ -102,8 +98,9 @@ fn cost_of(order: [Size], take sample: Plan, lane: Size) -> List<Int> {
 // others.
 test "the order follows the priorities of NOTES.md, down to the fewest moves" {
   var rng = random.new(each(0..40))
-  picks = List.filled_by(4, _ => ([0, 2, 5, 6, 7, 10, 12][rng.below(7)], 10 + rng.below(30)))
-  var sample = with_lane("all 20", picks)
+  names = ["Saturn", "Almach", "Andromeda", "Double Cluster", "Pleiades", "M81", "-"]
+  picks = List.filled_by(4, _ => "{names[rng.below(names.size)]}:{10 + rng.below(30)}")
+  var sample = with_fourth_lane("all 20", picks)
   sample.set_site(Site {
     ..sample.site,
     opens: ClockTime { hour: 17, minute: 15 + rng.below(30) },
@@ -151,8 +148,12 @@ test "ordering any lanes never leaves the night worse, by its most serious fault
 
 test "a long lane that's the wrong way round is put right" {
   // Albireo and M15 set early, so they start at the end. The Orion Nebula rises late.
-  indexes = [8, 8, 3, 11, 11, 10, 10, 9, 9, 7, 6, 5, 2, 2, 0, 0, 4, 4, 1, 1]
-  sample = with_lane("all 10, oaks 60-130 30", indexes.map(index => (index, 7)))
+  names = [
+    "Orion Nebula", "Orion Nebula", "Betelgeuse", "Castor", "Castor", "M81", "M81", "M37", "M37",
+    "Pleiades", "Double Cluster", "Andromeda", "Almach", "Almach", "Saturn", "Saturn", "M15", "M15",
+    "Albireo", "Albireo",
+  ]
+  sample = with_fourth_lane("all 10, oaks 60-130 30", names.map(name => "{name}:7"))
   expect faults_in(sample, 3)[0] >= 6
 
   // The Dob and the SCT both show Andromeda, whatever this lane does.
@@ -179,9 +180,10 @@ fn orders_keeping_pins(sample: Plan, lane: Size) -> List<List<Size>> {
 
 test "a short lane gets the best of the orders that keep its pins' starts" (seed: u32) {
   var rng = random.new(seed)
-  var sample = with_lane(
+  names = slot_names()
+  var sample = with_fourth_lane(
     "all 10, oaks 60-130 35",
-    List.filled_by(5, _ => (rng.below(13), 10 + 10 * rng.below(4))),
+    List.filled_by(5, _ => "{names[rng.below(names.size)]}:{10 + 10 * rng.below(4)}"),
   )
   for _ in 0..1 + rng.below(2) { sample.toggle_pin(Place { lane: 3, row: rng.below(5) }) }
 
@@ -193,8 +195,10 @@ test "a short lane gets the best of the orders that keep its pins' starts" (seed
 
 test "one long slot and many short ones trade sides of a pin" {
   // The Orion Nebula clears the oaks at 19:35, when the pinned break ends.
-  var sample = with_lane("oaks 60-130 35", [(8, 60), (12, 20)] + List.filled(12, (12, 5)))
-  sample.toggle_pin(Place { lane: 3, row: 1 })
+  sample = with_fourth_lane(
+    "oaks 60-130 35",
+    ["Orion Nebula:60", "@-:20"] + List.filled_by(12, _ => "-:5"),
+  )
   expect best_order(Schedule.of(sample), 3).last_items(2) == [1, 0]
 }
 
@@ -206,7 +210,7 @@ test "a lane that's all pinned is left alone" {
 
 // These came from the program before it had pins.
 test "lanes with no pins get the orders that they always did" {
-  var sample = Plan.from_json(hilltop_json_with("18:15", "17:15"))
+  var sample = hilltop_with("18:15", "17:15")
   expect order_lanes(edit sample, [0, 1, 2])
     == [[0, 1, 3, 5, 4, 2], [3, 4, 2, 0, 1, 5], [0, 1, 2, 3, 4]]
 }

@@ -1,7 +1,7 @@
 // Plans for tests to start from, and ways to read back their files and cards.
 import random
 import system { FakeDisk }
-import ./objects { Kind, SkyObject }
+import ./objects { Kind, Name, SkyObject }
 import ./plan { Place, Plan, Slot, Telescope }
 import ./schedule { Schedule }
 import ./site { ClockTime, Site }
@@ -54,29 +54,34 @@ pub fn all_wrong() -> Plan {
   plan
 }
 
-// The sample from 19:00 to 19:30, with a telescope for each of these lanes. A lane is written as in
-// "Saturn, @M15:20, -", where the second is pinned and lasts 20 minutes, and the third is a break.
-// A slot lasts 15 minutes unless it says otherwise.
+// Adds a telescope whose lane is written as in "Saturn, @M15:20, -", where the second is pinned and
+// lasts 20 minutes, and the third is a break. A slot lasts 15 minutes unless it says otherwise.
+pub fn with_lane(take plan: Plan, telescope: Telescope, written: Str) -> Plan {
+  lane = plan.telescopes.size
+  plan.add_telescope(telescope)
+  for row, part in written.split(',').filter(part => not part.is_blank()) {
+    (name, minutes) = part.trim().trim_prefix("@").cut(':')
+    plan.insert_slot(
+      Place { lane, row },
+      Slot {
+        object: if name == "-" { none } else { Name.of(name) },
+        minutes: (minutes else "15").to_int() else panic("not a length"),
+        is_pinned: part.contains("@"),
+      },
+    )
+  }
+
+  plan
+}
+
+// The sample from 19:00 to 19:30, with these lanes in place of its own. `with_lane` says how
+// they're written.
 pub fn short_night(lanes: [Str] = ["Orion Nebula, Andromeda", "Saturn, Pleiades"]) -> Plan {
   var plan = hilltop()
   (opens, closes) = (ClockTime { hour: 19, minute: 0 }, ClockTime { hour: 19, minute: 30 })
   plan.set_site(Site { ..plan.site, opens, closes })
   for _ in 0..3 { plan.remove_telescope(0) }
-  for lane, written in lanes {
-    plan.add_telescope(hilltop().telescopes[lane])
-    for row, part in written.split(',').filter(part => not part.is_blank()) {
-      (name, minutes) = part.trim().trim_prefix("@").cut(':')
-      plan.insert_slot(
-        Place { lane, row },
-        Slot {
-          object: plan.objects.first_where(object => object.name == name)?.name,
-          minutes: (minutes else "15").to_int() else panic("not a length"),
-          is_pinned: part.contains("@"),
-        },
-      )
-    }
-  }
-
+  for lane, written in lanes { plan = with_lane(plan, hilltop().telescopes[lane], written) }
   plan
 }
 
