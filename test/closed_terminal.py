@@ -1,16 +1,10 @@
 #!/usr/bin/env python3
 """Closes a real terminal at NOT SAVED, under the program's real limits on files."""
-import fcntl
 import json
 import os
-import pty
-import select
-import struct
-import subprocess
-import termios
-import time
 
-PROGRAM = os.environ["PROGRAM"]
+from terminal import PROGRAM, Terminal
+
 PLAN = {
     "site": {
         "name": "Test", "latitude": "40 N", "longitude": "105 W", "time_zone": "America/Denver",
@@ -24,30 +18,13 @@ def close_at_not_saved(name, home, awaited):
     """Removes the plan's file, lengthens its slot, and closes the terminal once it shows `awaited`."""
     with open(name, "w") as file:
         json.dump(PLAN, file)
-    ours, theirs = pty.openpty()
-    fcntl.ioctl(theirs, termios.TIOCSWINSZ, struct.pack("HHHH", 24, 80, 0, 0))
-    child = subprocess.Popen(
-        [PROGRAM, name], stdin=theirs, stdout=theirs, stderr=theirs, start_new_session=True,
-        env={} if home is None else {"HOME": home},
-        preexec_fn=lambda: fcntl.ioctl(0, termios.TIOCSCTTY, 0),
-    )
-    os.close(theirs)
-
-    def wait_for(text):
-        shown, deadline = b"", time.monotonic() + 30
-        while text not in shown:
-            assert select.select([ours], [], [], max(deadline - time.monotonic(), 0))[0], (text, shown)
-            shown += os.read(ours, 65536)
-
-    try:
-        wait_for(b"approved")
+    with Terminal([PROGRAM, name], env={} if home is None else {"HOME": home}) as terminal:
+        terminal.wait_for(b"approved")
         os.remove(name)
-        os.write(ours, b"+?")
-        wait_for(awaited)
-        os.close(ours)
-        assert child.wait(30) != 0 and not os.path.exists(name)
-    finally:
-        child.kill()
+        terminal.type(b"+?")
+        terminal.wait_for(awaited)
+        terminal.close()
+        assert terminal.exit_code() != 0 and not os.path.exists(name)
 
 
 # The first is closed as soon as the keys have been read, so it's likely to be rescued on the way out.

@@ -2,21 +2,17 @@
 """Prints the cards for a very full night at sites around the world, and orders one on a terminal. Each
 slot is checked against a separate calculation, which uses matrices and the IAU's 2006 angles. The
 pocket cards are checked against the full ones."""
-import fcntl
 import json
 import os
-import pty
 import random
 import re
-import select
-import struct
 import subprocess
-import termios
 from dataclasses import dataclass
 from datetime import datetime, timedelta, timezone
 from math import asin, atan2, cos, degrees, inf, pi, radians, sin
 
-PROGRAM = os.environ["PROGRAM"]
+from terminal import PROGRAM, Terminal
+
 TELESCOPES, SLOTS, OBJECTS = 12, 60, 300
 
 # How far down the Sun has to be for each kind. Two moons would count as one object.
@@ -99,19 +95,12 @@ def is_hidden(bearing, height, obstacles, grown):
 
 
 def order_every_lane():
-    ours, theirs = pty.openpty()
-    fcntl.ioctl(theirs, termios.TIOCSWINSZ, struct.pack("HHHH", 40, 160, 0, 0))
-    child = subprocess.Popen([PROGRAM, "plan.json"], stdin=theirs, stdout=theirs)
-    try:
-        shown = b""
-        for awaited, key in [(b"approved", b"O"), (b"Reordered", b"q")]:
-            while awaited not in shown:
-                assert select.select([ours], [], [], 60)[0], f"it didn't show {awaited}"
-                shown += os.read(ours, 65536)
-            os.write(ours, key)
-        assert child.wait(30) == 0
-    finally:
-        child.kill()
+    with Terminal([PROGRAM, "plan.json"], columns=160, rows=40) as terminal:
+        terminal.wait_for(b"approved", seconds=60)
+        terminal.type(b"O")
+        terminal.wait_for(b"Reordered", seconds=60)
+        terminal.type(b"q")
+        assert terminal.exit_code() == 0
 
 
 def check_site(latitude, longitude, zone, date, offset, clocks_jump, rng, is_ordered):

@@ -1,18 +1,14 @@
 #!/usr/bin/env python3
 """Presses P on a terminal, for six telescopes with ten slots each and for a far larger night. Checks
 the time that it takes, the five limits, and that it hides fewer slots than O does."""
-import fcntl
 import json
 import os
-import pty
 import random
-import select
-import struct
 import subprocess
-import termios
 from itertools import accumulate
 
-PROGRAM = os.environ["PROGRAM"]
+from terminal import PROGRAM, Terminal
+
 KINDS = ["planet", "star", "double", "cluster", "nebula", "galaxy"]
 
 
@@ -55,20 +51,13 @@ def search(plan, key, outcome):
     with open("plan.json", "w") as file:
         json.dump(plan, file)
 
-    ours, theirs = pty.openpty()
-    fcntl.ioctl(theirs, termios.TIOCSWINSZ, struct.pack("HHHH", 24, 80, 0, 0))
     began = os.times()
-    child = subprocess.Popen([PROGRAM, "plan.json"], stdin=theirs, stdout=theirs)
-    try:
-        shown = b""
-        for awaited, typed in [(b"approved", key), (b"Searching", b""), (outcome, b"q")]:
-            while awaited not in shown:
-                assert select.select([ours], [], [], 60)[0], f"it didn't show {awaited}"
-                shown += os.read(ours, 65536)
-            os.write(ours, typed)
-        assert child.wait(30) == 0
-    finally:
-        child.kill()
+    with Terminal([PROGRAM, "plan.json"]) as terminal:
+        terminal.wait_for(b"approved", seconds=60)
+        terminal.type(key)
+        terminal.wait_for(b"Searching", outcome, seconds=60)
+        terminal.type(b"q")
+        assert terminal.exit_code() == 0
 
     ended = os.times()
     seconds = ended.children_user + ended.children_system - began.children_user - began.children_system
