@@ -130,28 +130,28 @@ pub fn Form.for_telescope(lane: Size, current: Telescope) -> Form {
 }
 
 pub fn Form.read_telescope(self, other_names: [Name]) -> Telescope {
-  name = @read_unique_name(other_names)
-  trees = Skyline.parse(@text(:skyline)) catch bad {
-    fail Mistake { field: :skyline, message: "\"{bad.text}\" isn't NAME FROM-TO HEIGHT." }
+  Telescope {
+    name: @read_unique_name(other_names),
+    volunteer: @text(:volunteer),
+    skyline: @read_skyline(),
+    avoids: @read_avoids(),
   }
+}
 
-  if trees.obstacles.first_where(obstacle => obstacle.has_bearings_in_name()) is some(odd) {
-    fail Mistake { field: :skyline, message: "\"{odd.name}\" has bearings in its name." }
-  }
-
-  if trees.obstacles.first_where(each => each.has_digit_or_semicolon_in_name()) is some(odd) {
-    fail Mistake {
-      field: :skyline,
-      message: """
-        "{odd.name}" has a digit or a semicolon in its name.
+fn Form.read_skyline(self) -> Skyline {
+  Skyline.parse_typed(@text(:skyline)) catch refusal {
+    message = match refusal {
+      :bad_obstacle(text) => "\"{text}\" isn't NAME FROM-TO HEIGHT."
+      :bearings_in_name(name) => "\"{name}\" has bearings in its name."
+      :digit_or_semicolon_in_name(name) => """
+        "{name}" has a digit or a semicolon in its name.
         It may be two obstacles. Put a comma between them, or spell out a number.
-        """,
+        """
+      :empty => @misread(:skyline).message
     }
-  }
 
-  // A skyline that was skipped by accident would approve everything above the horizon.
-  if trees.obstacles.is_empty() { fail @misread(:skyline) }
-  Telescope { name, volunteer: @text(:volunteer), skyline: trees, avoids: @read_avoids() }
+    fail Mistake { field: :skyline, message }
+  }
 }
 
 fn Form.read_avoids(self) -> List<Kind>? {

@@ -49,8 +49,55 @@ pub fn Skyline.obstacle_at(self, position: Position) -> Obstacle? {
   @obstacles.filter(obstacle => obstacle.hides(position)).max_by(obstacle => obstacle.top)
 }
 
+// What a skyline's text may hold. A name is free text, so an obstacle that's mistyped can become
+// part of the next one's name, and what it hides would then be approved. These refusals look for
+// what it would leave there. The earliest that applies to any obstacle is the one that's given.
+//
+// The form makes them all. A file gets only the first, since plans that were saved before the
+// others came in have to go on opening.
+pub type Refusal =
+  | bad_obstacle(text: Text)  // It can't be read, or a forgotten comma left a span in its name.
+  | bearings_in_name(name: Text)  // They may be a span that's written another way.
+  | digit_or_semicolon_in_name(name: Text)  // It may be a height, or stand for a comma.
+  | empty  // If it was skipped by accident, all above the horizon would be approved.
+
+// Reads a skyline that was typed in the form.
+pub fn Skyline.parse_typed(text: Str) -> Skyline {
+  typed = Skyline.parse(text) catch bad { fail Refusal.bad_obstacle(bad.text) }
+  names = typed.obstacles.map(obstacle => obstacle.name)
+  if names.first_where(name => has_two_bearings_in_a_row(name)) is some(odd) {
+    fail Refusal.bearings_in_name(odd)
+  }
+
+  if names.first_where(name => has_digit_or_semicolon(name)) is some(odd) {
+    fail Refusal.digit_or_semicolon_in_name(odd)
+  }
+
+  if names.is_empty() { fail Refusal.empty }
+  typed
+}
+
+// However they're punctuated, as in "oaks NE to SE".
+fn has_two_bearings_in_a_row(name: Str) -> Bool {
+  var spaced = ""
+  for char in name.lower_ascii().chars {
+    is_in_word = unicode.is_letter(char) or char.is_digit() or char is '\'' | '’'
+    spaced.push_char(if is_in_word { char } else { ' ' })
+  }
+
+  are_bearings = spaced.words()
+    .filter(word => word != "to")
+    .map(word => word == "all" or read_bearing(word) is not none)
+  any at in 1..are_bearings.size { are_bearings[at - 1] and are_bearings[at] }
+}
+
+fn has_digit_or_semicolon(name: Str) -> Bool {
+  name.char_list().any(char => unicode.is_digit(char) or char == ';')
+}
+
 pub data BadObstacle { text: Text }
 
+// Reads a skyline as a file may have it.
 pub fn Skyline.parse(text: Str) -> Skyline {
   var obstacles = List<Obstacle>()
   for part in text.split(',') {
@@ -61,7 +108,7 @@ pub fn Skyline.parse(text: Str) -> Skyline {
   Skyline { obstacles }
 }
 
-// Reads "NAME FROM-TO HEIGHT". A name can't hold a second span, which would be a forgotten comma.
+// Reads "NAME FROM-TO HEIGHT", where no word of the name is a span.
 fn read_obstacle(text: Str) -> Obstacle? {
   var words = text.words().list()
   top = try Top.of(try (try words.pop()).trim_suffix("°").parse_digits(10))
@@ -86,27 +133,6 @@ fn read_bearing(text: Str) -> Int? {
 
   degrees = try text.trim_suffix("°").parse_digits(10)
   if degrees <= 360 { degrees } else { none }
-}
-
-// Two bearings in a row, however they're punctuated, are most likely another obstacle that was
-// mistyped. Only the form asks this, since saved plans may have such names.
-pub fn Obstacle.has_bearings_in_name(self) -> Bool {
-  var spaced = ""
-  for char in @name.lower_ascii().chars {
-    is_in_word = unicode.is_letter(char) or char.is_digit() or char is '\'' | '’'
-    spaced.push_char(if is_in_word { char } else { ' ' })
-  }
-
-  are_bearings = spaced.words()
-    .filter(word => word != "to")
-    .map(word => word == "all" or read_bearing(word) is not none)
-  any at in 1..are_bearings.size { are_bearings[at - 1] and are_bearings[at] }
-}
-
-// An obstacle that runs into the next one's name leaves its height there, or a semicolon in place
-// of the comma. Only the form asks this too.
-pub fn Obstacle.has_digit_or_semicolon_in_name(self) -> Bool {
-  @name.char_list().any(char => unicode.is_digit(char) or char == ';')
 }
 
 fn Obstacle.text(self) -> Text {

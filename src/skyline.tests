@@ -51,6 +51,15 @@ test "a forgotten comma doesn't turn an obstacle into a name" {
   expect Skyline.parse("oaks 60-120 35 roof 200-220 10") fails BadObstacle { .. }
 }
 
+test "the form's refusals come in order, whichever obstacle has each" {
+  (digit, bearings) = ("lot 3 10-20 5", "oaks NE to SE 60-120 35")
+  expect Skyline.parse_typed("{digit}, {bearings}, elms") fails Refusal.bad_obstacle("elms")
+  expect Skyline.parse_typed("{digit}, {bearings}") fails Refusal.bearings_in_name("oaks NE to SE")
+  expect Skyline.parse_typed(digit) fails Refusal.digit_or_semicolon_in_name("lot 3")
+  expect Skyline.parse_typed(each("", " , ")) fails Refusal.empty
+  expect Skyline.parse("{digit}, {bearings}").obstacles.size == 2
+}
+
 test "whatever is read prints the same way back" (name: Text, from: u16, to: u16, top: u8) {
   skyline = Skyline.read("{name} {from % 361}-{to % 361} {top % 91}") else return
   expect Skyline.read("{skyline}") == skyline
