@@ -4,7 +4,6 @@ import printf
 import unicode
 import unicode/wrapping
 import ./bookings { Booking }
-import ./cards
 import ./plan { Telescope }
 import ./schedule { Schedule }
 import ./site { Night }
@@ -92,9 +91,11 @@ fn slot_line(booking: Booking, night: Night) -> Text {
   "{start} {unicode.fit(printable(object.name), room)} {way}\n"
 }
 
-// The full card's direction with less around it, as in "SW 215° 46° up" or "W 270° 12° below".
+// Says where to point in few columns, as in "SW 215° 46° up" or "W 270° 12° below".
 fn direction(position: Position) -> Text {
-  cards.pointing(position).trim_suffix(" the horizon").replace(",", "")
+  height = position.height_degrees().abs()
+  side = if position.height > 0 { "up" } else { "below" }
+  "{position.compass_point().label} {position.bearing_degrees()}° {height}° {side}"
 }
 
 fn ending(bookings: [Booking], night: Night) -> Text {

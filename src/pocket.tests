@@ -1,6 +1,7 @@
 import random
 import time
 import tzdata
+import ./cards
 import ./objects { SkyObject }
 import ./plan { Place, Plan }
 import ./samples { all_wrong, pages, random_night, short_night }
