@@ -74,7 +74,7 @@ fn details(schedule: Schedule, place: Place) {
   var rows = List<Run>()
   if booking.object is some(object) {
     skyline = schedule.plan.telescopes[place.lane].skyline
-    in_view = warnings.times_in_view(object, skyline, night)
+    in_view = object.times_in_view(skyline, night)
     first = cards.pointing(object.position(night, booking.start))
     last = cards.pointing(object.position(night, booking.end))
     rows.push(Run { text: "{object.name} · {object.kind.name} · {times}", style: styles.strong })

@@ -3,7 +3,6 @@ import extra/term_ui as ui
 import ./objects { SkyObject }
 import ./planner { Planner }
 import ./styles
-import ./warnings
 
 const columns = [
   ui.TableColumn { title: "Object", width: :weighted(2) },
@@ -47,7 +46,7 @@ fn cell(planner: Planner, object: SkyObject, column: Size) -> Text {
     3 => "{planner.plan().telescopes.sum(each => each.slots.count(slot => slot.object == object.name))}"
     else => {
       telescope = planner.selected_telescope() else return ""
-      warnings.times_in_view(object, telescope.skyline, planner.schedule.night)
+      object.times_in_view(telescope.skyline, planner.schedule.night)
     }
   }
 }

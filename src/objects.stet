@@ -1,8 +1,10 @@
 // The things that there are to show.
 import json { Json }
 import ./angles { Declination, RightAscension }
+import ./minute_set { MinuteSet }
 import ./site { Night }
 import ./sky { Position }
+import ./skyline { Skyline }
 
 pub type Name = Text where not it.is_blank(), "can't be blank"
 
@@ -31,6 +33,13 @@ pub data SkyObject is Json {
 
 pub fn SkyObject.position(self, night: Night, minute: Int) -> Position {
   night.observer.locate(@right_ascension, @declination, night.moment(minute))
+}
+
+// Says when it clears this skyline while the party is open, as in "18:15-19:05, 20:10-20:45".
+pub fn SkyObject.times_in_view(self, skyline: Skyline, night: Night) -> Text {
+  in_view = MinuteSet.up_to(night.length, minute => skyline.is_cleared_by(@position(night, minute)))
+  if in_view.runs.is_empty() { return "never" }
+  in_view.runs.map(((first, last)) => "{night.clock(first)}-{night.clock(last)}").join(", ")
 }
 
 // **Same object.** Both are the Moon, or they're within 6′ of declination and 30 s of right

@@ -1,3 +1,5 @@
+import ./samples { hilltop }
+
 fn at(right_ascension: Str, declination: Str) -> SkyObject {
   SkyObject {
     name: "x",
@@ -85,4 +87,11 @@ test "an object's twins are found by their coordinates, and a break has none" {
   (m42, m81) = (at("5 35 17", "-5 23 28"), at("9 55 33", "69 03 55"))
   shown: List<SkyObject?> = [m42, none, m81, at("5 35 24", "-5 27")]
   expect twins_of(m42, shown) == [0, 3] and twins_of(none, shown) == []
+}
+
+test "the times in view leave out what's behind an obstacle" {
+  sample = hilltop()
+  (saturn, night) = (sample.objects[0], Night.at(sample.site))
+  expect saturn.times_in_view(Skyline.parse("220-221 60"), night) == "18:15-19:11, 19:15-20:45"
+  expect saturn.times_in_view(Skyline.parse("all 80"), night) == "never"
 }

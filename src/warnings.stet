@@ -128,21 +128,3 @@ fn how_hidden(
   is_in_east = position.bearing < sky.full_turn / 2
   if is_in_east { "it won't have risen by {clock}" } else { "it will have set by {clock}" }
 }
-
-// Says when an object clears this skyline while the party is open, as in "18:15-19:05,
-// 20:10-20:45".
-pub fn times_in_view(object: SkyObject, skyline: Skyline, night: Night) -> Text {
-  var spans = List<(Int, Int)>()
-  for minute in 0..=night.length {
-    if not skyline.is_cleared_by(object.position(night, minute)) { continue }
-
-    if spans.last() is some((_, last)) and last == minute - 1 {
-      spans[spans.size - 1].1 = minute
-    } else {
-      spans.push((minute, minute))
-    }
-  }
-
-  if spans.is_empty() { return "never" }
-  spans.map(((first, last)) => "{night.clock(first)}-{night.clock(last)}").join(", ")
-}

@@ -67,10 +67,3 @@ test "when three telescopes show one object, each is told of both the others" {
     "CLASH: also showing on Ash and Birch",
   ]
 }
-
-test "the times in view leave out what's behind an obstacle" {
-  sample = hilltop()
-  (saturn, night) = (sample.objects[0], Night.at(sample.site))
-  expect times_in_view(saturn, Skyline.parse("220-221 60"), night) == "18:15-19:11, 19:15-20:45"
-  expect times_in_view(saturn, Skyline.parse("all 80"), night) == "never"
-}
