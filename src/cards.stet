@@ -118,7 +118,6 @@ fn page(schedule: Schedule, lane: Size) -> Text {
   require lane < schedule.bookings.size
 
   // No line of the card is left off the paper, even if it's the same as an earlier one.
-  claim every line in lines(schedule, lane) { result.contains(printed(line)) }
   claim result.ends_with(lines(schedule, lane).map(printed).join(""))
 
   // **No silent zone.** A zone that doesn't fit the site is on every page.

@@ -47,7 +47,6 @@ pub fn concerns(schedule: Schedule, lane: Size, row: Size) -> List<Concern> {
 
   claim result.has(:hidden)
     == (schedule.bookings[lane][row].object is not none and not schedule.is_approved(lane, row))
-  claim result.has(:clash) == (schedule.verdicts[lane][row].clashing_lanes.size > 0)
   claim every concern: Concern {
     result.has(concern)
       == applies(concern, schedule.bookings[lane][row], schedule.verdicts[lane][row])
