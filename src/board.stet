@@ -14,7 +14,8 @@ import ./warnings
 // The details keep this height unless they need more, so that the screen doesn't jump.
 const detail_rows = 4
 
-// On a screen with fewer rows than this, the lanes get the chart's room.
+// If the board has fewer rows than this, the lanes get the chart's room. The footer takes a row
+// too, so the screen needs 21, or more while a long notice or NOT SAVED is shown.
 const fewest_rows_for_chart = 20
 
 pub fn show(planner: Planner) {

@@ -81,7 +81,7 @@ fn heading(booking: Booking, night: Night) -> Line {
   }
 }
 
-pub fn warning_line(warning: Warning) -> Line {
+fn warning_line(warning: Warning) -> Line {
   claim result.text == "{warning.concern.title}: {warning.detail}"
 
   Line { text: "{warning}", emphasis: :warning(warning.concern) }

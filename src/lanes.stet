@@ -113,7 +113,7 @@ fn draw_slot(edit frame: Frame, at: Int, schedule: Schedule, place: Place, is_se
 }
 
 // Cuts or pads the text to exactly this many columns.
-pub fn fitted(text: Str, columns: Size) -> Text {
+fn fitted(text: Str, columns: Size) -> Text {
   cut = tui.truncate(text, columns)
   cut + " ".repeat(max(columns - tui.display_width(cut), 0))
 }

@@ -82,7 +82,7 @@ const most_replies = 4
 pub type Trader {
   // Where slots are next taken from and put, in each stretch that's in the trade.
   pub readonly spots: List<Spot> = [],
-  pub readonly carries: List<(Spot, Spot)> = [],
+  carries: List<(Spot, Spot)> = [],
 }
 
 pub fn Trader.new() -> Trader { Trader {} }
