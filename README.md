@@ -1,6 +1,8 @@
 # Star Party Lineup
 
-Plans what each of a club's telescopes shows on a public night. Each telescope has its own skyline and a lane of objects. Move an object, and its time and height are worked out again, with a warning if it will be behind the trees or will have set. Each volunteer gets a timed card.
+Star Party Lineup is a terminal program for the organizer of an astronomy club's public night. It plans what each telescope shows and when, and prints a timed card for each volunteer that says where to point.
+
+Each telescope has a *skyline*, which is the trees and roofs around it, and a *lane* of *slots*, which each show one object or are a break. When you move a slot, the program works out its time and height again. It approves the slot only if the object clears that skyline throughout. It also warns you if two telescopes show one object at once, if the sky is too bright, if a slot runs past closing, or if two objects in a row are of the same kind.
 
      Hilltop Park · Sat 9 Jan 2027, 18:15-20:45 MST       14/16 approved 2 clashing
      10-inch Dob · Maya         8-inch SCT · Tomás         Refractor · Priya
@@ -17,19 +19,48 @@ Plans what each of a club's telescopes shows on a public night. Each telescope h
      SE 118°, 22° up → SE 123°, 26° up · in view here: 19:35-20:45
      ✗ NOT APPROVED: it's behind the oaks at 18:40
 
-## Running it
+## From a plan to printed cards
+
+Build the program, and open a copy of the sample plan:
 
     stet build -o tmp/lineup
     cp examples/hilltop.json tmp/party.json
-    tmp/lineup tmp/party.json            # press O to mend this sample's faults
-    tmp/lineup tmp/party.json --cards    # prints the cards, a page each
-    tmp/lineup tmp/party.json --pocket   # prints short cards, 40 columns wide
+    tmp/lineup tmp/party.json
 
-Name a file that doesn't exist to start a new plan. Changes are saved as you make them.
+The board says that 14 of the 16 objects are approved, and that two slots clash. Press `O` to put each lane in a better order, which approves all 16 and ends the clash. Then press `q` to quit. Your changes are saved as you make them.
 
-While the screen says NOT SAVED, your changes go to a rescue copy in `star-party-rescue` in your home folder, and the screen says where. It's an ordinary plan file, which you can open or move into place. It's removed if your own file is saved again. If the screen says that the copy couldn't be written either, quit with `q`, which prints the plan for you to keep. Closing the terminal would then lose it.
+Now write the cards to a file that you can send to a printer. Each telescope's card starts a new page.
 
-Ctrl-Z saves the plan before it gives you the shell, so you can print the cards from there, and `fg` brings it back. If that save fails, NOT SAVED is printed above the shell's prompt.
+    tmp/lineup tmp/party.json --cards > tmp/cards.txt
+    head -n 9 tmp/cards.txt
+
+That prints:
+
+    10-inch Dob · Maya
+    Hilltop Park · Sat 9 Jan 2027, 18:15-20:45 MST
+    Bearings are clockwise from true north. A fist at arm's length is about 10°.
+
+    18:15-18:40  Saturn (planet)
+                 Point S 201°, 49° up. By 18:40: SW 210°, 47° up.
+                 RA 00h36m00s, Dec +01°15'00"
+                 Rings are opening again. The bright dot nearby is Titan.
+                 Next: M15 at 18:40, W 264°, 26° up.
+
+A pocket card is a shorter one, 40 columns wide, for taping to the tube or reading on a phone. It gives each slot's start, its object and where to point then, with any warnings underneath. If you give both options, only the pocket cards are printed.
+
+    tmp/lineup tmp/party.json --pocket > tmp/pocket.txt
+    head -n 4 tmp/pocket.txt
+
+That prints:
+
+    10-inch Dob · Maya
+    Sat 9 Jan 2027, 18:15-20:45 MST
+    18:15 Saturn               S 201° 49° up
+    18:40 M15                  W 264° 26° up
+
+## Planning your own night
+
+To start a new plan, name a file that doesn't exist. The program asks for the site, the date and the hours. Then press `n` to add each telescope, and `a` to enter objects and add them to its lane.
 
 | Keys | What they do |
 |-|-|
@@ -45,33 +76,39 @@ Ctrl-Z saves the plan before it gives you the shell, so you can print the cards 
 | `c`, `?` | See the cards, or the keys and marks |
 | `u`, `r`, `q` | Undo, redo, quit |
 
-`P` looks for the arrangement with the fewest hidden slots, and then the fewest that clash, are too bright or late, lack variety, change telescope and change their start. It keeps each break with its telescope, never gives a telescope an object that it already has, and ends each lane in the last 15 minutes, or no further from them than it does now. With up to 3 telescopes and 7 slots in all, the result is the best there is. On larger nights it may not be, but it's never worse than what `O` gives. Six telescopes with ten slots each take about a second.
+A skyline is a list of obstacles, as in `all 10, oaks 60-120 35, gym roof NW-NE 25`. Each has an optional name, the bearings that it covers going clockwise from true north, and its height. A view with nothing in the way is `all 0`. An object's coordinates are for J2000, as in `5 35 17` and `-5 23 28`, and a unit may come before the decimal point, as in `5h.588`.
 
-`o`, `O` and `P` leave a pinned slot on its telescope and at its start, even if it's hidden there. Your own edits can still shift or move it.
+The searches under `o`, `O` and `P` look for the fewest hidden slots, then the fewest that clash, then the fewest that are too bright or late, and then the fewest that lack variety. They leave a pinned slot on its telescope and at its start, even if it's hidden there, though your own edits can still shift or move it. Only `P` moves slots between telescopes, within the five limits in NOTES.md. To stop it from moving some kinds of object to a telescope, list them in that telescope's **Avoids** field, as in `galaxy, comet`.
 
-A pocket card is for taping to the tube or reading on a phone. It gives each slot's start, its object and where to point then, with any warnings underneath. A name that doesn't fit on its line is cut short with `…`. Given both `--cards` and `--pocket`, the program prints only the pocket cards.
+If the plan can't be saved, the screen says NOT SAVED, and your changes go to a rescue copy in `star-party-rescue` in your home folder. The screen gives the copy's name. It's an ordinary plan file, which you can open or move into place, and it's removed if your own file is saved again.
 
-    10-inch Dob · Maya
-    Sat 9 Jan 2027, 18:15-20:45 MST
-    18:15 Saturn               S 201° 49° up
-    18:40 Orion Nebula        SE 118° 22° up
-          NOT APPROVED: it's behind the oaks
-          at 18:40
+Ctrl-Z saves the plan before it gives you the shell, so you can print the cards from there, and `fg` brings the program back. If that save fails, NOT SAVED is printed above the shell's prompt.
 
-A skyline is a list of obstacles, as in `all 10, oaks 60-120 35, gym roof NW-NE 25`. Each has an optional name, the bearings that it covers going clockwise from true north, and its height in whole degrees. A bearing is in whole degrees too, or is one of the eight compass points, so write `68` for `ENE`. The form refuses a name that has a digit or a semicolon, since that may be two obstacles run together, so write `building two`. A file with such a name still opens, prints and saves.
+## Limits
 
-An object's coordinates are for J2000, as in `5 35 17` and `-5 23 28`. A unit may come before the decimal point, as in `5h.588`. The first number of any angle has at most three digits before its point, in a form or a file, so write a catalog's `-0045` as `-00 45`.
+The sky:
+- A slot is checked at each whole minute, including its last, and not between them. So an object that's nearly overhead can pass behind a thin mast unnoticed.
+- The Moon and the planets stay at the coordinates entered, so enter the ones for the site and the middle of that night. The Moon moves about half a degree an hour. Two hours from then it's a degree off, and may go behind the trees four minutes before its approval says.
+- The site's form refuses a time zone that's more than 4 hours from the time that the longitude gives, unless it's `UTC`. If a file has such a zone, the board and every card say CHECK THE TIME ZONE. A wrong zone within 4 hours isn't caught.
+- The first number of any angle has at most three digits before its point, in a form or a file, so write a catalog's `-0045` as `-00 45`.
 
-A telescope's optional **Avoids** field lists kinds of object, as in `galaxy, comet`. It only stops `P` from moving those to it.
+Skylines:
+- Heights and bearings are in whole degrees. A bearing may also be one of the eight compass points, so write `68` for `ENE`.
+- A gap of one degree between obstacles, such as 359 to 360, is open sky, and Polaris can sit in it. To leave no gap, start one obstacle at the bearing where the other ends.
+- The form refuses an obstacle's name that has a digit or a semicolon, since that may be two obstacles run together, so write `building two`.
+- A skyline in a file isn't checked as the form's is. A file with such a name still opens, prints and saves, and an empty skyline hides nothing above the horizon.
 
-A slot is checked at each whole minute, including its last, and not between them. So an object that's nearly overhead can pass behind a thin mast unnoticed.
+Searches and cards:
+- On a long lane, `o` and `O` may miss the best order.
+- With up to 3 telescopes and 7 slots in all, `P` finds the best arrangement there is. On larger nights it may not, but its result is never worse than what `O` gives. Six telescopes with ten slots each take a second or two.
+- On a pocket card, a name that doesn't fit on its line is cut short with `…`.
 
-The Moon and the planets stay at the coordinates entered, so enter the ones for the site and the middle of that night. The Moon moves about half a degree an hour. Two hours from then it's a degree off, and may go behind the trees four minutes before its approval says.
-
-The site's form refuses a time zone that's more than 4 hours from the time that the longitude gives, unless it's `UTC`. If a file has such a zone, the board and every card say CHECK THE TIME ZONE. A wrong zone within 4 hours isn't caught.
+Saving:
+- Quit before you move a rescue copy into place, or NOT SAVED stays.
+- If the screen says that the rescue copy couldn't be written either, quit with `q`, which prints the plan for you to keep. Closing the terminal would then lose it.
 
 ## What's proved
-The proofs take the local times and the computed positions of the objects and the Sun as given, and don't rule out a panic or a hang. That each key and option does the right thing to the right slot, and what the screen shows, are only tested.
+`stet prove --thorough` proves the rules below for every plan. The proofs take the local times and the computed positions of the objects and the Sun as given, and don't rule out a panic or a hang. That each key and option does the right thing to the right slot, and what the screen shows, are only tested.
 
 Slots and warnings:
 - An object is approved exactly when it's above the horizon, and above or beside each of that telescope's obstacles, at every whole minute of its slot.
@@ -94,7 +131,7 @@ Edits and searches:
 - Changing a telescope keeps its slots, and an object's slots follow it to a new name.
 - A pinned slot has the same telescope and start after any search, and `P` keeps the five limits in NOTES.md. These two rules, and that `P` loses no slot, hold because each search's answer is checked as it runs.
 - `P` either changes nothing, or leaves the night with fewer faults, taking the most serious first.
-- `o` and `O` never leave the night worse by that same measure, so never with more hidden slots, nor with as many hidden and more clashing. This is checked on every search. That the board's count of clashing slots is the same one is only tested.
+- `o` and `O` never leave the night worse by that same measure, so never with more hidden slots, nor with as many hidden and more clashing. This is checked on every search.
 - Undo brings back the plan as it was a step earlier, and redo reverses that. That each edit is one step is only tested.
 
 Saving, whose timing is only tested:
@@ -109,10 +146,11 @@ Saving, whose timing is only tested:
 - An edit panics if it's given a lane, a row or an object that isn't there, or another object's name. The screen then says so, and the plan stays as it was before that key.
 
 ## What's only tested
-- The positions themselves, and local times. They match worked examples from Meeus's *Astronomical Algorithms*, and the cards' times, directions and warnings match a separate calculation at three sites. Pocket cards are compared with the full ones.
-- Reading coordinates and skylines, and the forms.
-- The screen, its keys, and the words on the cards. Edits are compared with the same edits on plain lists. Nothing checks the colors.
-- How good an order is. On short lanes it's compared with trying every order. On a long one the search may miss the best.
-- How good `P`'s arrangement is, including that it's no worse than `O`'s and the same each time. Small nights are compared with a slow model that tries every arrangement. Its speed, the counts that it shows and the selection following its slot are only tested too.
-- Saving and the rescue copy, including a closed terminal, Ctrl-Z, kills, power cuts, a full disk, another program's changes and two copies that have one file open.
-- That earlier files can still be read. A test reads one, and `stet check` compares the saved types with the layout in saved/.
+`stet test --thorough --scripts` runs the tests, which try some inputs and not all.
+- Positions and local times are compared with worked examples from Meeus's *Astronomical Algorithms*, and the cards' times, directions and warnings match a separate calculation at three sites. Pocket cards are compared with the full ones.
+- The forms, and the reading of coordinates and skylines, are tried with good and mistyped text.
+- The screen and the words on the cards are read back after pressing keys. Edits are compared with the same edits on plain lists. Nothing checks the colors.
+- The order that `o` finds for a short lane is compared with trying every order.
+- On small nights, `P` is compared with a slow model that tries every arrangement. Other tests check its speed and the counts that it shows, that the selection follows its slot, and that its result is no worse than `O`'s and the same each time.
+- Saving and the rescue copy are tried with a closed terminal, Ctrl-Z, kills, power cuts, a full disk, another program's changes and two copies that have one file open.
+- To check that earlier files still open, a test reads one, and `stet check` compares the saved types with the layout in saved/.
