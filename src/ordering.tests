@@ -96,7 +96,7 @@ fn cost_of(order: [Size], take sample: Plan, lane: Size) -> List<Int> {
 
 // The party opens in twilight and closes early, so that each kind of fault competes with the
 // others.
-test "the order follows the priorities of NOTES.md, down to the fewest moves" {
+test "the order follows the priorities of README.md and NOTES.md, down to the fewest moves" {
   var rng = random.new(each(0..40))
   names = ["Saturn", "Almach", "Andromeda", "Double Cluster", "Pleiades", "M81", "-"]
   picks = List.filled_by(4, _ => "{names[rng.below(names.size)]}:{10 + rng.below(30)}")

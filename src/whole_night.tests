@@ -49,7 +49,7 @@ test "every arrangement is tried for up to 3 telescopes and 7 slots, whichever a
   expect is_small(to_stretches(before.plan.places(), before))
 }
 
-// What follows is a slow model, written from the rules in NOTES.md.
+// What follows is a slow model, written from the rules in README.md and NOTES.md.
 
 // Returns every way to deal the plan's slots into its lanes.
 fn all_deals(plan: Plan) -> List<List<List<Place>>> {
