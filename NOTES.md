@@ -12,7 +12,7 @@
 9. No line of a pocket card is wider than 40 columns.
 10. I never see a board or a card whose zone doesn't fit the site without being told.
 11. What's accepted is what I wrote. An angle is never read as another, and the form never takes one obstacle's height for part of another's name.
-12. My plan isn't lost, whether the program is stopped, the disk is full or the file is open twice. A change is soon in my file or in a rescue copy, or the screen says that it's in neither, and only then can closing the terminal or a kill lose it. While the program is suspended by Ctrl-Z, my changes are in my file, or I've been told that they aren't.
+12. My plan isn't lost, whether the program is stopped, the disk is full or the file is open twice. A change is soon in my file or in a rescue copy, or the screen says that it's in neither. While the program is suspended by Ctrl-Z, my changes are in my file, or I've been told that they aren't. The exception is when the plan can't be saved, and there's no home folder or the rescue copy can't be written either. Closing the terminal or a kill then loses the unsaved changes.
 13. A rescue copy never overwrites anything that this run didn't write, and printing the cards changes no file.
 
 ## Other rules
