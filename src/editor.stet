@@ -37,9 +37,7 @@ fn run_on_screen(edit state: OpenPlan) -> ui.Ending {
       edit state,
       options,
       (edit draft, edit provider) => with ui.View = edit provider {
-        // These come first, to save before a key is acted on.
-        draft.autosave()
-        draft.save_or_warn_at_suspend()
+        draft.save_on_time_or_key()  // This comes first, to save before a key is acted on.
         view.show(edit draft.app, () => say_searching())
       },
     )

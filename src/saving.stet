@@ -52,30 +52,26 @@ pub fn OpenPlan.save(edit self) {
   @rescue.discard()
 }
 
-// Saves soon after a change, and at once before a search. Editing goes on after a failure, and the
-// save is tried again.
-pub fn OpenPlan.autosave(edit self) {
+// Saves soon after a change, and at once before a search or Ctrl-Z. At Ctrl-Z it also warns if that
+// fails. Editing goes on after a failure, and the save is tried again.
+pub fn OpenPlan.save_on_time_or_key(edit self) {
   current = (@app.planner else return).plan()
   var is_due = ui.every("save", if @file.holds(current) { check_interval } else { save_interval })
+  var is_suspending = false
+
+  // Each `intercept_keys` runs the whole view again for every key, so one call watches for both.
   ui.intercept_keys(event => {
     if search_keys.may_start_search(event) { is_due = true }
-    false
-  })
-
-  if is_due { @save() }
-}
-
-// Saves at Ctrl-Z, and warns on the shell's screen if that fails. `ui.run` suspends the program
-// before it draws again, so the warning is logged, and appears as the screen is left.
-pub fn OpenPlan.save_or_warn_at_suspend(edit self) {
-  var is_suspending = false
-  ui.intercept_keys(event => {
     if event is :key(:char('z'), :ctrl) { is_suspending = true }
     false
   })
 
-  if not is_suspending { return }
+  if is_suspending { @save_or_warn_shell() } else if is_due { @save() }
+}
 
+// `ui.run` suspends the program before it draws again. So the warning is logged, and appears on the
+// shell's screen as this one is left.
+fn OpenPlan.save_or_warn_shell(edit self) {
   @save()
   if @app.save_problem is some(problem) {
     Log.line("lineup: NOT SAVED: {problem.error}")
